@@ -1,0 +1,137 @@
+// What has passed between the supplier and the customer for one document.
+import json { Json }
+import time { Date }
+
+// A revision is withdrawn if the supplier takes it back before the customer has decided.
+pub type Verdict = approved | rejected | withdrawn
+
+pub data Review { returned: Date, verdict: Verdict }
+
+// The customer numbers the comments afresh on each revision.
+pub data CommentId { revision: Text, number: Text }
+pub data Comment { id: CommentId, text: Text }
+
+pub type Answer = Text where not it.is_empty()
+pub data Reply { comment: Comment, answer: Answer }
+
+// One revision's trip to the customer and back.
+pub data Round {
+  revision: Text,
+  sha256: Text,
+  transmittal: Size,
+  sent: Date,
+  replies: List<Reply> = [],
+  review: Review? = none,
+}
+
+pub fn Round.is_approved(self) -> Bool { @review is some(review) and review.verdict == :approved }
+
+// The day on which this revision last changed hands.
+pub fn Round.last_moved(self) -> Date { @review?.returned else @sent }
+
+pub type History {
+  pub readonly rounds: List<Round> = [],
+  pub readonly comments: List<Comment> = [],
+}
+  // Nothing comes back before it was sent.
+  claim every round in @rounds { round.sent.day_number() <= round.last_moved().day_number() }
+  // The sides take turns: a revision goes out only once the one before it has come back.
+  claim every at in 1..@rounds.size {
+    @rounds[at - 1].review is not none
+      and @rounds[at - 1].last_moved().day_number() <= @rounds[at].sent.day_number()
+  }
+  // No revision is sent twice.
+  // allow(slow-guard): a document has few revisions
+  claim every later in 0..@rounds.size {
+    every earlier in 0..later { @rounds[earlier].revision != @rounds[later].revision }
+  }
+
+pub History is Json
+
+pub fn History.new() -> History { History {} }
+
+pub fn History.has_sent(self, revision: Str) -> Bool {
+  @rounds.any(round => round.revision == revision)
+}
+
+// A comment stays open until the customer approves a revision that went out with its answer.
+pub fn History.is_open(self, comment: Comment) -> Bool {
+  not @rounds.any(round => round.is_approved() and has_reply(round.replies, comment))
+}
+
+pub fn History.open_comments(self) -> List<Comment> {
+  @comments.filter(comment => @is_open(comment))
+}
+
+pub fn has_reply(replies: [Reply], comment: Comment) -> Bool {
+  replies.any(reply => reply.comment == comment)
+}
+
+pub fn History.is_with_customer(self) -> Bool {
+  @rounds.last() is some(latest) and latest.review is none
+}
+
+// Whether all that's recorded had happened by this date.
+pub fn History.ends_by(self, date: Date) -> Bool {
+  latest = @rounds.last() else return true
+  latest.last_moved().day_number() <= date.day_number()
+}
+
+pub fn History.submit(edit self, take round: Round) {
+  require round.review is none and @ends_by(round.sent)
+  require not @is_with_customer() and not @has_sent(round.revision)
+  require every comment in @comments {
+    if @is_open(comment) { has_reply(round.replies, comment) }
+  }
+
+  claim @rounds == old @rounds + [old round] and @comments == old @comments
+
+  @rounds.push(round)
+}
+
+// Why a line of a review sheet doesn't fit the history.
+pub type Mismatch =
+  | never_sent
+  | returned_before_sent(Date)
+  | other_review(Review)
+  | no_verdict
+  | other_text(Text)
+
+fn History.find_round(self, revision: Str) -> Size {
+  @rounds.find_where(round => round.revision == revision) else fail Mismatch.never_sent
+}
+
+// Recording the same review again changes nothing, so a sheet can be scanned on every run.
+pub fn History.record_review(edit self, revision: Str, review: Review) {
+  claim @comments == old @comments and @rounds.size == old @rounds.size
+
+  // A verdict lands on the revision that it names, and on no other.
+  claim every at, was in old @rounds {
+    if succeeds and was.revision == revision {
+      @rounds[at] == Round { ..was, review }
+    } else {
+      @rounds[at] == was
+    }
+  }
+
+  at = @find_round(revision)
+  if @rounds[at].review is some(known) and known != review { fail Mismatch.other_review(known) }
+  sent = @rounds[at].sent
+  if review.returned.day_number() < sent.day_number() { fail Mismatch.returned_before_sent(sent) }
+  @rounds[at].review = review
+}
+
+// A comment may come late, even after a newer revision has gone out.
+pub fn History.record_comment(edit self, comment: Comment) {
+  claim @rounds == old @rounds
+  claim every known in old @comments { @comments.has(known) }
+  claim if succeeds { @comments.has(comment) }
+
+  if @rounds[@find_round(comment.id.revision)].review is none { fail Mismatch.no_verdict }
+  if @comments.first_where(each => each.id == comment.id) is some(known) {
+    if known.text != comment.text { fail Mismatch.other_text(known.text) }
+    return
+  }
+
+  @comments.push(comment)
+}

@@ -1,0 +1,34 @@
+// Values that the tests of several modules share.
+import time { Date }
+import ./history { Comment, CommentId, History, Review, Round, Verdict }
+
+// Day 1 is 1 March 2021.
+pub fn day(number: Int) -> Date {
+  Date { year: 2021, month: 2, day: 28 }.plus_days(number) else panic("the day is out of range")
+}
+
+pub fn round_of(revision: Str, sent: Int) -> Round {
+  Round { revision, sha256: "hash of {revision}", transmittal: 1, sent: day(sent) }
+}
+
+pub fn review_of(verdict: Verdict, returned: Int) -> Review {
+  Review { returned: day(returned), verdict }
+}
+
+pub fn comment_on(revision: Str, number: Str = "1") -> Comment {
+  Comment { id: CommentId { revision, number }, text: "Check the seal" }
+}
+
+// Revision A went out on day 1.
+pub fn sent_once() -> History {
+  var past = History.new()
+  past.submit(round_of("A", 1))
+  past
+}
+
+// Revision A went out on day 1, and came back on day 5.
+pub fn reviewed_once(verdict: Verdict) -> History {
+  var past = sent_once()
+  past.record_review("A", review_of(verdict, 5))
+  past
+}
