@@ -1,5 +1,6 @@
 // Values that the tests of several modules share.
 import time { Date }
+import ./document { Document }
 import ./history { Comment, CommentId, History, Review, Round, Verdict }
 
 // Day 1 is 1 March 2021.
@@ -31,4 +32,15 @@ pub fn reviewed_once(verdict: Verdict) -> History {
   var past = sent_once()
   past.record_review("A", review_of(verdict, 5))
   past
+}
+
+pub fn listed_at(revision: Str, number: Str = "GA-1") -> Document {
+  Document {
+    number,
+    title: "General arrangement",
+    revision,
+    file: "ga.pdf",
+    review_days: 14,
+    content: :present("hash of {revision}"),
+  }
 }

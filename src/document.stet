@@ -1,0 +1,87 @@
+// A document on the list, and where it stands: approved, with the customer, or with the supplier.
+import ./history { Answer, Comment, CommentId, History, Reply }
+
+// What was found in the file that the list names.
+pub type Content = not_named | missing | empty | present(sha256: Text)
+
+pub data Document {
+  number: Text,
+  title: Text,
+  revision: Text,  // This is empty until there's a first revision.
+  file: Text,
+  review_days: u16,
+  content: Content = :not_named,
+  answers: Map<CommentId, Answer> = Map(),
+}
+
+// What the supplier has to put right before the document can go out.
+pub type Hold =
+  | no_revision
+  | no_file
+  | unanswered_comments
+  | needs_new_revision
+  | superseded
+  | changed_since_approval
+  | same_file_as(revision: Text)
+
+pub type Standing = approved | with_customer | ready(sha256: Text) | held(Hold)
+
+pub fn Document.unanswered(self, past: History) -> List<Comment> {
+  past.open_comments().filter(comment => not @answers.has(comment.id))
+}
+
+// The open comments that have an answer, which travel with the next revision.
+pub fn Document.replies(self, past: History) -> List<Reply> {
+  claim every comment in past.comments {
+    if past.is_open(comment) and @answers.has(comment.id) { history.has_reply(result, comment) }
+  }
+
+  claim every reply in result { @answers.get(reply.comment.id) == reply.answer }
+
+  past.open_comments()
+    .filter_map(comment => Reply { comment, answer: try @answers.get(comment.id) })
+}
+
+// The customer approved the listed revision, with this very file, and has been sent nothing since.
+pub spec fn has_approval(document: Document, past: History) -> Bool {
+  past.rounds.last() is some(latest)
+    and latest.review is some(review)
+    and review.verdict == :approved
+    and latest.revision == document.revision
+    and document.content == :present(latest.sha256)
+}
+
+// A new revision with a new file, on the supplier's turn, and with every open comment answered.
+pub spec fn is_eligible(document: Document, past: History) -> Bool {
+  document.content is :present(sha256)
+    and not document.revision.is_empty()
+    and not past.is_with_customer()
+    and past.rounds.all(round => round.revision != document.revision and round.sha256 != sha256)
+    and past.comments.all(comment => document.answers.has(comment.id) or not past.is_open(comment))
+}
+
+pub fn Document.standing(self, past: History) -> Standing {
+  claim (result is :approved) == has_approval(self, past)
+  claim (result is :ready(_)) == is_eligible(self, past)
+  claim (result is :with_customer) == past.is_with_customer()
+  claim if result is :ready(sha256) { @content == :present(sha256) }
+
+  if past.is_with_customer() { return :with_customer }
+  if past.rounds.last() is some(latest) and latest.revision == @revision {
+    if not latest.is_approved() { return :held(:needs_new_revision) }
+    :present(sha256) = @content else return :held(:no_file)
+    return if sha256 == latest.sha256 { :approved } else { :held(:changed_since_approval) }
+  }
+
+  if @revision.is_empty() { return :held(:no_revision) }
+  if past.has_sent(@revision) { return :held(:superseded) }
+  if not @unanswered(past).is_empty() { return :held(:unanswered_comments) }
+  :present(sha256) = @content else return :held(:no_file)
+
+  // The list is often updated before the drawing is, and a cover sheet can't be taken back.
+  if past.rounds.first_where(round => round.sha256 == sha256) is some(earlier) {
+    return :held(:same_file_as(earlier.revision))
+  }
+
+  :ready(sha256)
+}
