@@ -2,6 +2,9 @@
 import time { Date }
 import ./document { Document }
 import ./history { Comment, CommentId, History, Review, Round, Verdict }
+import ./transmittal { Contract }
+
+pub const contract = Contract { project: "Havørn", supplier: "Fjord Ventil", customer: "Nordhav" }
 
 // Day 1 is 1 March 2021.
 pub fn day(number: Int) -> Date {

@@ -1,0 +1,114 @@
+// All that's remembered from one run to the next.
+import json { Json }
+import time { Date }
+import ./document { Document }
+import ./history { Comment, History, Review, Round }
+import ./transmittal { Contract, Item, Transmittal }
+
+// Transmittal n's cover sheet is `covers[n - 1]`. It's kept as text, so that neither a new title in
+// the document list nor a new layout in a later version of this program can change it.
+pub type Ledger { pub readonly histories: Map<Text, History>, pub readonly covers: List<Text> }
+  // An issued cover sheet never changes, and keeps its number.
+  claim every method { keeps_covers(old self, self) }
+
+pub Ledger is Json { is_saved = true }
+
+pub spec fn keeps_covers(was: Ledger, now: Ledger) -> Bool {
+  was.covers.size <= now.covers.size and every at, cover in was.covers { now.covers[at] == cover }
+}
+
+pub fn Ledger.new() -> Ledger { Ledger { histories: Map(), covers: [] } }
+
+pub fn Ledger.history_of(self, number: Str) -> History { @histories.get(number) else History.new() }
+
+// The date of the latest submission or return.
+pub fn Ledger.last_date(self) -> Date? {
+  @histories.filter_map((_, past) => past.rounds.last()?.last_moved()).max()
+}
+
+pub fn Ledger.record_review(edit self, number: Str, revision: Str, review: Review) {
+  edit past = @histories.get(number) else fail history.Mismatch.never_sent
+  past.record_review(revision, review)
+}
+
+pub fn Ledger.record_comment(edit self, number: Str, comment: Comment) {
+  edit past = @histories.get(number) else fail history.Mismatch.never_sent
+  past.record_comment(comment)
+}
+
+spec fn answers_every_comment(item: Item, past: History) -> Bool {
+  every comment in past.comments {
+    if past.is_open(comment) { history.has_reply(item.replies, comment) }
+  }
+}
+
+fn item_for(listed: Document, past: History) -> Item? {
+  claim (result is not none) == document.is_eligible(listed, past)
+  claim if result is some(item) {
+    item.document == listed.number
+      and item.revision == listed.revision
+      and answers_every_comment(item, past)
+  }
+
+  :ready(sha256) = listed.standing(past) else return none
+  Item {
+    document: listed.number,
+    title: listed.title,
+    revision: listed.revision,
+    file: listed.file,
+    sha256,
+    review_days: listed.review_days,
+    replies: listed.replies(past),
+  }
+}
+
+// Bundles the eligible revisions under the next number, or returns none if there aren't any. The
+// documents have to have different numbers, and `today` can't be before `last_date`.
+pub fn Ledger.issue(
+  edit self,
+  contract: Contract,
+  documents: [Document],
+  today: Date,
+) -> Transmittal? {
+  // A revision with unanswered comments is never bundled.
+  claim if result is some(issued) {
+    every item in issued.items {
+      answers_every_comment(item, (old self).history_of(item.document))
+    }
+  }
+
+  // No eligible revision is left behind.
+  claim every listed in documents {
+    if document.is_eligible(listed, (old self).history_of(listed.number)) {
+      result is some(issued)
+        and issued.items.any(
+          item => item.document == listed.number and item.revision == listed.revision
+        )
+    }
+  }
+
+  // The numbers have no gaps and no repeats.
+  claim if result is some(issued) {
+    issued.number == @covers.size and @covers.size == old @covers.size + 1
+  } else {
+    identical(self, old self)
+  }
+
+  items = documents.filter_map(listed => item_for(listed, @history_of(listed.number)))
+  if items.is_empty() { return none }
+
+  issued = Transmittal { number: @covers.size + 1, date: today, items }
+  for item in issued.items {
+    // allow(slow-guard): a document has few revisions and comments
+    @histories.get_or_insert(item.document, History.new()).submit(Round {
+      revision: item.revision,
+      sha256: item.sha256,
+      transmittal: issued.number,
+      sent: today,
+      replies: item.replies,
+    })
+  }
+
+  @covers.push(issued.cover_sheet(contract))
+  issued
+}
