@@ -1,0 +1,79 @@
+// Reads a CSV file that a person keeps in a spreadsheet.
+import csv
+import time { Date }
+import unicode
+
+pub data Sheet { name: Text, bytes: List<u8> }
+
+// What's wrong with a row, in words for the user.
+pub data Invalid { message: Text }
+
+pub type Row { place: Text, cells: Map<Text, Text> }
+
+// Returns the rows that aren't blank. If the file is damaged or lacks one of the columns, that's
+// added to `problems`.
+pub fn Sheet.rows(self, columns: [Str], edit problems: List<Text>) -> List<Row> {
+  @parse(columns) catch e {
+    problems.push(match e {
+      csv.ParseError(damage) => "{@name}, line {damage.line}: {damage.kind.message()}"
+      Invalid(invalid) => "{@name}: {invalid.message}"
+    })
+
+    []
+  }
+}
+
+fn Sheet.parse(self, columns: [Str]) -> List<Row> {
+  text = @bytes.utf8() else fail Invalid { message: "it isn't UTF-8, so save it as CSV UTF-8" }
+
+  // Only the headings are free of the commas in people's sentences.
+  var reader = csv.named_reader(text, csv.guess_separator(text.trim_start().cut('\n').0))
+  reader.rename_columns(name => unicode.trim(name).lower_ascii().replace(" ", "_"))
+  for column in columns {
+    if not reader.names.has(column) { fail Invalid { message: "there's no column named {column}" } }
+  }
+
+  var rows = List<Row>()
+  while reader.next() {
+    var cells = Map<Text, Text>()
+    for at, cell in reader.row {
+      cells[reader.names[at]] = unicode.trim(csv.unescape_formula(cell))
+    }
+
+    if cells.any((_, cell) => not cell.is_empty()) {
+      rows.push(Row { place: "{@name}, row {reader.row_number}", cells })
+    }
+  }
+
+  rows
+}
+
+// Goes on past an invalid row, so that one run shows all of the problems.
+pub fn each_row(rows: [Row], edit problems: List<Text>, handle: fn(Row) fails Invalid) {
+  for row in rows {
+    handle(row) catch invalid { problems.push("{row.place}: {invalid.message}") }
+  }
+}
+
+// A column that the sheet may leave out reads as blank.
+pub fn Row.text(self, column: Str) -> Text { @cells.get(column) else "" }
+
+pub fn Row.has(self, column: Str) -> Bool { not @text(column).is_empty() }
+
+pub fn Row.required(self, column: Str) -> Text {
+  if not @has(column) { fail Invalid { message: "{column} is blank" } }
+  @text(column)
+}
+
+// A document's number, a revision or a comment's number, which is the same in any case of letters.
+pub fn Row.code(self, column: Str) -> Text { unicode.upper(unicode.name_key(@required(column))) }
+
+pub fn Row.date(self, column: Str) -> Date {
+  parse_date(@required(column))
+    else fail Invalid { message: "{column} has to be a date, as 2027-03-31 or 31.03.2027" }
+}
+
+fn parse_date(text: Str) -> Date? {
+  [day, month, year] = text.split('.').list() else return Date.parse(text)
+  Date.parse("{year}-{month.pad_start(2, '0')}-{day.pad_start(2, '0')}")
+}
