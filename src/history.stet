@@ -54,6 +54,18 @@ pub fn History.has_sent(self, revision: Str) -> Bool {
   @rounds.any(round => round.revision == revision)
 }
 
+// A spreadsheet turns 01 into 1, which mustn't pass for a new revision. So this returns the
+// spelling that the revision was sent with, if it has been sent.
+pub fn History.spelling_of(self, revision: Str) -> Text {
+  plain = without_leading_zeros(revision)
+  @rounds.first_where(round => without_leading_zeros(round.revision) == plain)?.revision
+    else revision
+}
+
+pub fn without_leading_zeros(code: Str) -> Text {
+  if code.to_u64() is some(number) { "{number}" } else { code }
+}
+
 // A comment stays open until the customer approves a revision that went out with its answer.
 pub fn History.is_open(self, comment: Comment) -> Bool {
   not @rounds.any(round => round.is_approved() and has_reply(round.replies, comment))

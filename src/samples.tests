@@ -2,6 +2,7 @@
 import time { Date }
 import ./document { Document }
 import ./history { Comment, CommentId, History, Review, Round, Verdict }
+import ./ledger { Ledger }
 import ./transmittal { Contract }
 
 pub const contract = Contract { project: "Havørn", supplier: "Fjord Ventil", customer: "Nordhav" }
@@ -46,4 +47,11 @@ pub fn listed_at(revision: Str, number: Str = "GA-1") -> Document {
     review_days: 14,
     content: :present("hash of {revision}"),
   }
+}
+
+// GA-1 went out on day 2.
+pub fn ledger_after_sending(revision: Str) -> Ledger {
+  var book = Ledger.new()
+  _ = book.issue(contract, [listed_at(revision)], day(2))
+  book
 }

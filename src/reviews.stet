@@ -1,0 +1,70 @@
+// Reads the customer's review sheets into the ledger.
+import time { Date }
+import ./history { Comment, CommentId, Mismatch, Review, Verdict }
+import ./ledger { Ledger }
+import ./sheet { Invalid, Row, Sheet, each_row }
+
+const columns: [Str; 6] = ["document", "revision", "returned", "verdict", "comment_no", "comment"]
+
+// A row may have a verdict, a comment or both. The verdicts are recorded first, so the order of the
+// rows and of the sheets doesn't matter.
+pub fn record(sheets: [Sheet], today: Date, edit book: Ledger, edit problems: List<Text>) {
+  claim book.covers == old book.covers
+
+  var rows = List<Row>()
+  for returned in sheets { rows.append(returned.rows(columns, edit problems)) }
+
+  each_row(rows, edit problems, row => {
+    if row.has("verdict") or row.has("returned") { record_verdict(row, today, edit book) }
+  })
+
+  each_row(rows, edit problems, row => {
+    if row.has("comment") or row.has("comment_no") { record_comment(row, edit book) }
+  })
+}
+
+fn record_verdict(row: Row, today: Date, edit book: Ledger) {
+  verdict = Verdict.from_name(row.required("verdict").lower_ascii())
+    else fail Invalid { message: "verdict has to be approved, rejected or withdrawn" }
+  returned = row.date("returned")
+  if returned > today {
+    fail Invalid { message: "{returned} is after today, {today}" }
+  }
+
+  number = row.code("document")
+  revision = revision_in(row, book)
+  book.record_review(number, revision, Review { returned, verdict }) catch mismatch {
+    fail explain(mismatch, number, revision)
+  }
+}
+
+fn record_comment(row: Row, edit book: Ledger) {
+  number = row.code("document")
+  comment = Comment { id: comment_id_in(row, book), text: row.required("comment") }
+  book.record_comment(number, comment) catch mismatch {
+    fail explain(mismatch, number, comment.id.revision)
+  }
+}
+
+pub fn revision_in(row: Row, book: Ledger) -> Text {
+  book.history_of(row.code("document")).spelling_of(row.code("revision"))
+}
+
+pub fn comment_id_in(row: Row, book: Ledger) -> CommentId {
+  CommentId {
+    revision: revision_in(row, book),
+    number: history.without_leading_zeros(row.code("comment_no")),
+  }
+}
+
+fn explain(mismatch: Mismatch, number: Str, revision: Str) -> Invalid {
+  reason: Text = match mismatch {
+    :never_sent => "has never been sent"
+    :returned_before_sent(sent) => "wasn't sent until {sent}"
+    :other_review(known) => "is already recorded as {known.verdict.name} on {known.returned}"
+    :no_verdict => "has a comment but no verdict"
+    :other_text(known) => "already has another comment with this number: {known}"
+  }
+
+  Invalid { message: "{number} revision {revision} {reason}" }
+}

@@ -1,0 +1,53 @@
+import ./samples { comment_on, day, ledger_after_sending, review_of }
+
+// Reads each line as a sheet of its own on 9 March, and returns the problems.
+fn scan(edit book: Ledger, lines: [Str]) -> List<Text> {
+  var problems = List<Text>()
+  sheets = lines.map(line => Sheet { name: "r.csv", bytes: "{columns.join(",")}\n{line}\n".bytes })
+  record(sheets, day(9), edit book, edit problems)
+  problems.map(problem => copy problem.trim_prefix("r.csv, row 2: "))
+}
+
+test "a comment may come before its verdict, and a second scan changes nothing" {
+  var book = ledger_after_sending("A")
+  for _ in 0..2 {
+    expect scan(edit book, ["GA-1,A,,,1,Check the seal", "ga-1,a,5.3.2021,Rejected,,"]) == []
+    expect book.history_of("GA-1").rounds[0].review == review_of(:rejected, 5)
+    expect book.history_of("GA-1").comments == [comment_on("A")]
+  }
+}
+
+test "a row that hasn't been filled in leaves the document with the customer" {
+  var book = ledger_after_sending("A")
+  expect scan(edit book, ["GA-1,A,,,,"]) == []
+  expect book == ledger_after_sending("A")
+}
+
+test "leading zeros don't matter" {
+  var book = ledger_after_sending("01")
+  expect scan(edit book, ["GA-1,1,2021-03-09,approved,001,Check the seal"]) == []
+  expect book.history_of("GA-1").comments == [comment_on("01", "1")]
+}
+
+fn problems_of(lines: [Str]) -> Text {
+  var book = ledger_after_sending("A")
+  scan(edit book, lines).join("\n")
+}
+
+test "each mistake in a review sheet is named" {
+  expect problems_of(["GA-1,B,2021-03-05,approved,,"]) == "GA-1 revision B has never been sent"
+  expect problems_of(["GA-2,A,2021-03-05,approved,,"]) == "GA-2 revision A has never been sent"
+  expect problems_of(["GA-1,A,2021-03-01,approved,,"])
+    == "GA-1 revision A wasn't sent until 2021-03-02"
+  expect problems_of(["GA-1,A,2021-03-10,approved,,"]) == "2021-03-10 is after today, 2021-03-09"
+  expect problems_of(["GA-1,A,2021-03-05,ok,,"])
+    == "verdict has to be approved, rejected or withdrawn"
+  expect problems_of(["GA-1,A,,approved,,"]) == "returned is blank"
+  expect problems_of(["GA-1,A,2021-03-05,rejected,,Too thin"]) == "comment_no is blank"
+  expect problems_of([",,,,2,Too thin"]) == "document is blank"
+  expect problems_of(["GA-1,A,,,1,Too thin"]) == "GA-1 revision A has a comment but no verdict"
+  expect problems_of(["GA-1,A,2021-03-05,rejected,,", "GA-1,A,2021-03-05,approved,,"])
+    == "GA-1 revision A is already recorded as rejected on 2021-03-05"
+  expect problems_of(["GA-1,A,2021-03-05,rejected,1,Too thin", "GA-1,A,,,1,Too long"])
+    == "GA-1 revision A already has another comment with this number: Too thin"
+}
