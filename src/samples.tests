@@ -3,6 +3,7 @@ import time { Date }
 import ./document { Document }
 import ./history { Comment, CommentId, History, Review, Round, Verdict }
 import ./ledger { Ledger }
+import ./sheet { Sheet }
 import ./transmittal { Contract }
 
 pub const contract = Contract { project: "Havørn", supplier: "Fjord Ventil", customer: "Nordhav" }
@@ -55,3 +56,5 @@ pub fn ledger_after_sending(revision: Str) -> Ledger {
   _ = book.issue(contract, [listed_at(revision)], day(2))
   book
 }
+
+pub fn sheet_of(text: Str) -> Sheet { Sheet { name: "x.csv", bytes: text.bytes } }

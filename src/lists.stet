@@ -1,0 +1,98 @@
+// Reads the sheets that the supplier keeps. What these functions return is complete only if they
+// add nothing to `problems`.
+import ./document { Document }
+import ./history { Answer }
+import ./ledger { Ledger }
+import ./reviews
+import ./sheet { Invalid, Row, Sheet, each_row }
+import ./transmittal { Contract }
+
+const default_review_days: u16 = 14
+
+pub fn read_contract(source: Sheet, edit problems: List<Text>) -> Contract? {
+  claim if result is none { problems.size > 0 }
+
+  known_problems = problems.size
+  var contracts = List<Contract>()
+  rows = source.rows(["project", "supplier", "customer"], edit problems)
+  each_row(rows, edit problems, row => contracts.push(Contract {
+    project: row.required("project"),
+    supplier: row.required("supplier"),
+    customer: row.required("customer"),
+  }))
+
+  if contracts is [contract] { return contract }
+  if problems.size <= known_problems { problems.push("{source.name}: it needs exactly one row") }
+  none
+}
+
+// Returns the documents by number, in the order of the list. Their files haven't been looked at.
+pub fn read_documents(
+  source: Sheet,
+  book: Ledger,
+  edit problems: List<Text>,
+) -> Map<Text, Document> {
+  var documents = Map<Text, Document>(), files = Set<Text>()
+  rows = source.rows(["document", "title", "revision", "file"], edit problems)
+  each_row(rows, edit problems, row => {
+    listed = document_in(row, book)
+    if documents.has(listed.number) { fail Invalid { message: "{listed.number} is listed twice" } }
+    if row.has("file") and not files.add(listed.file) {
+      fail Invalid { message: "{listed.file} is already another document's file" }
+    }
+
+    documents[listed.number] = listed
+  })
+
+  documents
+}
+
+fn document_in(row: Row, book: Ledger) -> Document {
+  Document {
+    number: row.code("document"),
+    title: row.required("title"),
+    revision: if row.has("revision") { reviews.revision_in(row, book) } else { "" },
+    file: if row.has("file") { file_in(row) } else { "" },
+    review_days: if row.has("review_days") { review_days_in(row) } else { default_review_days },
+  }
+}
+
+fn file_in(row: Row) -> Text {
+  file = row.text("file").replace("\\", "/")
+  if file.has('\0') or file.split('/').any(name => name is "" | "." | "..") {
+    fail Invalid { message: "file has to be inside the project's folder, as drawings/ga.pdf is" }
+  }
+
+  file
+}
+
+fn review_days_in(row: Row) -> u16 {
+  if row.text("review_days").to_int() is some(number) and u16.of(number) is some(days) {
+    return days
+  }
+
+  fail Invalid { message: "review_days has to be a whole number from 0 to {u16.max_value()}" }
+}
+
+// Gives each document its answers. A row whose answer is blank answers nothing.
+pub fn read_answers(
+  source: Sheet,
+  book: Ledger,
+  edit documents: Map<Text, Document>,
+  edit problems: List<Text>,
+) {
+  rows = source.rows(["document", "revision", "comment_no", "answer"], edit problems)
+  each_row(rows, edit problems, row => {
+    number = row.code("document")
+    id = reviews.comment_id_in(row, book)
+    subject = "comment {id.number} on {number} revision {id.revision}"
+    if not book.history_of(number).comments.any(comment => comment.id == id) {
+      fail Invalid { message: "there's no {subject}" }
+    }
+
+    answer = Answer.of(row.text("answer")) else return
+    edit listed = documents.get(number) else return  // It has been taken off the list.
+    if listed.answers.has(id) { fail Invalid { message: "{subject} is answered twice" } }
+    listed.answers[id] = answer
+  })
+}

@@ -1,0 +1,57 @@
+import ./samples { comment_on, contract, ledger_after_sending, listed_at, review_of, sheet_of }
+
+test "the project's sheet has one row" {
+  var problems = List<Text>()
+  count = each(0..3)
+  source = sheet_of("project,supplier,customer\n" + "Havørn,Fjord Ventil,Nordhav\n".repeat(count))
+  expect read_contract(source, edit problems) == if count == 1 { contract } else { none }
+  expect problems.join("") == if count == 1 { "" } else { "x.csv: it needs exactly one row" }
+}
+
+// Returns the problems, or else the documents.
+fn documents_in(rows: Str) -> Text {
+  var problems = List<Text>()
+  source = sheet_of("document,title,revision,file,review_days\n{rows}")
+  documents = read_documents(source, ledger_after_sending("01"), edit problems)
+  if not problems.is_empty() { return problems.join("\n") }
+  documents.map((number, it) => "{number}|{it.revision}|{it.file}|{it.review_days}").join(" ")
+}
+
+test "a document needs only a number and a title" {
+  expect documents_in("wp-1,Welding,,,\nGA-1,Valve,1,pdf\\ga.pdf,21")
+    == "WP-1|||14 GA-1|01|pdf/ga.pdf|21"
+}
+
+test "each mistake in the document list is named" {
+  expect documents_in("GA-1,Valve,A,a,\nga-1 ,Valve,B,b,") == "x.csv, row 3: GA-1 is listed twice"
+  expect documents_in("GA-1,Valve,A,a,\nGA-2,Stem,A,a,")
+    == "x.csv, row 3: a is already another document's file"
+  expect documents_in("GA-1,Valve,A,{each("../a", "/a", "b/../../a", "a/")},")
+    == "x.csv, row 2: file has to be inside the project's folder, as drawings/ga.pdf is"
+  expect documents_in("GA-1,Valve,A,a,{each("-1", "65536", "two")}")
+    == "x.csv, row 2: review_days has to be a whole number from 0 to 65535"
+}
+
+// Returns the problems, or else the answers.
+fn answers_in(rows: Str) -> List<Text> {
+  var problems = List<Text>(), book = ledger_after_sending("A"), documents = Map<Text, Document>()
+  book.record_review("GA-1", "A", review_of(:rejected, 5))
+  book.record_comment("GA-1", comment_on("A"))
+  documents["GA-1"] = listed_at("B")
+  read_answers(
+    sheet_of("document,revision,comment_no,answer\n{rows}"),
+    book,
+    edit documents,
+    edit problems,
+  )
+  if not problems.is_empty() { return problems }
+  documents.values()[0].answers.map((_, answer) => "{answer}")
+}
+
+test "an answer has to say something, about a comment that was made" {
+  expect answers_in("ga-1,a,01,Done") == ["Done"]
+  expect answers_in("GA-1,A,1,{each("", " ", "\u{a0}")}") == []
+  expect answers_in("GA-1,B,1,Done") == ["x.csv, row 2: there's no comment 1 on GA-1 revision B"]
+  expect answers_in("GA-1,A,1,Yes\nGA-1,A,1,No")
+    == ["x.csv, row 3: comment 1 on GA-1 revision A is answered twice"]
+}
