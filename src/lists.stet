@@ -1,8 +1,10 @@
 // Reads the sheets that the supplier keeps. What these functions return is complete only if they
 // add nothing to `problems`.
+import unicode
 import ./document { Document }
 import ./history { Answer }
 import ./ledger { Ledger }
+import ./project { Step }
 import ./reviews
 import ./sheet { Invalid, Row, Sheet, each_row }
 import ./transmittal { Contract }
@@ -95,4 +97,35 @@ pub fn read_answers(
     if listed.answers.has(id) { fail Invalid { message: "{subject} is answered twice" } }
     listed.answers[id] = answer
   })
+}
+
+// A step has a row for each document that it needs. Only its first row has to give the start.
+pub fn read_steps(
+  source: Sheet,
+  documents: Map<Text, Document>,
+  edit problems: List<Text>,
+) -> List<Step> {
+  var steps = Map<Text, Step>()
+  rows = source.rows(["step", "start", "document"], edit problems)
+  each_row(rows, edit problems, row => {
+    name = row.required("step")
+    key = unicode.name_key(name)
+    if not steps.has(key) {
+      steps[key] = Step { name, start: row.date("start"), needs: [] }
+    }
+
+    edit step = steps.get(key) else panic("the step has just been added")
+    if row.has("start") and row.date("start") != step.start {
+      fail Invalid { message: "{name} already starts on {step.start}" }
+    }
+
+    number = row.code("document")
+    if not documents.has(number) {
+      fail Invalid { message: "{number} isn't on the document list" }
+    }
+
+    step.needs.push_unique(number)
+  })
+
+  steps.values()
 }

@@ -55,3 +55,22 @@ test "an answer has to say something, about a comment that was made" {
   expect answers_in("GA-1,A,1,Yes\nGA-1,A,1,No")
     == ["x.csv, row 3: comment 1 on GA-1 revision A is answered twice"]
 }
+
+// Returns the problems, or else the steps.
+fn steps_in(rows: Str) -> List<Text> {
+  var problems = List<Text>()
+  documents = Map.of(["A", "B"], number => ("{number}", listed_at("", number)))
+  steps = read_steps(sheet_of("step,start,document\n{rows}"), documents, edit problems)
+  if not problems.is_empty() { return problems }
+  steps.map(step => "{step.name} {step.start} {step.needs.join("+")}")
+}
+
+test "a step gathers its rows, which have to agree" {
+  expect steps_in("Weld,2021-04-01,A\nCoat,1.5.2021,A\nweld,,b\nWeld,,A")
+    == ["Weld 2021-04-01 A+B", "Coat 2021-05-01 A"]
+  expect steps_in("Weld,,A") == ["x.csv, row 2: start is blank"]
+  expect steps_in("Weld,2021-04-01,") == ["x.csv, row 2: document is blank"]
+  expect steps_in("Weld,2021-04-01,C") == ["x.csv, row 2: C isn't on the document list"]
+  expect steps_in("Weld,2021-04-01,A\nWeld,2021-04-02,B")
+    == ["x.csv, row 3: Weld already starts on 2021-04-01"]
+}

@@ -1,0 +1,90 @@
+// A project as it stands on one day: which steps are released, and what to chase first.
+import time { Date, days_between }
+import ./document { Document, Standing }
+import ./history { History }
+import ./ledger { Ledger }
+import ./transmittal { Contract }
+
+// A manufacturing step, and the numbers of the documents that have to be approved before it starts.
+pub data Step { name: Text, start: Date, needs: List<Text> }
+
+pub data Project {
+  today: Date,
+  contract: Contract,
+  documents: Map<Text, Document>,
+  steps: List<Step>,
+  book: Ledger,
+}
+
+pub fn Project.standing(self, listed: Document) -> Standing {
+  listed.standing(@book.history_of(listed.number))
+}
+
+spec fn Project.has_approval(self, number: Str) -> Bool {
+  @documents.get(number) is some(listed)
+    and document.has_approval(listed, @book.history_of(listed.number))
+}
+
+// The step is released if there are none.
+pub fn Project.blockers(self, step: Step) -> List<Text> {
+  claim result.is_empty() == step.needs.all(number => @has_approval(number))
+  claim every number in step.needs { result.has(number) == not @has_approval(number) }
+
+  step.needs.filter(
+    number => not (@documents.get(number) is some(listed) and @standing(listed) is :approved)
+  )
+}
+
+// A document that isn't approved.
+pub data Chase {
+  listed: Document,
+  blocks: List<Text>,  // The names of the steps that need it, with the earliest first.
+  slack: Int?,         // The days to spare before that step, if there is one.
+  waited: Int?,        // The days since it last changed hands, if it has.
+}
+
+// A lower rank is more urgent.
+fn Chase.rank(self) -> (Bool, Int, Int, Int) {
+  (@slack is none, @slack else 0, -@blocks.size, -(@waited else 0))
+}
+
+pub fn Project.chase_list(self) -> List<Chase> {
+  steps = @steps.sorted_by(step => step.start)
+  var steps_by_need = Map<Text, List<Size>>()
+  for at, step in steps {
+    for number in step.needs { steps_by_need.get_or_insert(number, []).push(at) }
+  }
+
+  var list = List<Chase>()
+  for number, listed in @documents {
+    if @standing(listed) is :approved { continue }
+    past = @book.history_of(number)
+    blocked = steps_by_need.get(number) else []
+    days_left = blocked.first().map(at => days_between(@today, steps[at].start))
+    list.push(Chase {
+      listed,
+      blocks: blocked.map(at => copy steps[at].name),
+      slack: days_left.map(left => left - days_to_approval(listed, past, @today)),
+      waited: days_waited(past, @today),
+    })
+  }
+
+  list.sorted_by(chase => chase.rank())
+}
+
+// Supposes that the supplier sends the revision at once, and that the customer approves it on the
+// last day of the review period, or today if that has passed.
+fn days_to_approval(listed: Document, past: History, today: Date) -> Int {
+  period = Int(listed.review_days)
+  latest = past.rounds.last() else return period
+  if latest.review is not none { return period }
+
+  remaining = max(period - days_between(latest.sent, today), 0)
+  if latest.revision == listed.revision { remaining } else { remaining + period }
+}
+
+// Nobody has been kept waiting since an approval.
+fn days_waited(past: History, today: Date) -> Int? {
+  latest = try past.rounds.last()
+  if latest.is_approved() { none } else { days_between(latest.last_moved(), today) }
+}

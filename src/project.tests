@@ -1,0 +1,55 @@
+import ./samples { contract, day, ledger_after_sending, listed_at, review_of }
+
+// GA-1 revision A went out on day 2, and the others haven't been written. Reviews take 14 days.
+fn project_on(today: Int, take steps: List<Step>) -> Project {
+  documents = [listed_at("", "MAN-1"), listed_at("", "WP-1"), listed_at("A")]
+  Project {
+    today: day(today),
+    contract,
+    documents: Map.of(documents, listed => (copy listed.number, copy listed)),
+    steps,
+    book: ledger_after_sending("A"),
+  }
+}
+
+fn step_on(start: Int, take needs: List<Text>) -> Step {
+  Step { name: "Day {start}", start: day(start), needs }
+}
+
+fn Project.order(self) -> Text {
+  @chase_list()
+    .map(chase => "{chase.listed.number}:{chase.slack.map(days => "{days}") else ""}")
+    .join(" ")
+}
+
+test "a step waits for its last document, and a new revision blocks it again" {
+  var state = project_on(9, [])
+  expect state.blockers(step_on(20, ["GA-1", "WP-1"])) == ["GA-1", "WP-1"]
+
+  state.book.record_review("GA-1", "A", review_of(:approved, 5))
+  expect state.blockers(step_on(20, ["GA-1", "WP-1"])) == ["WP-1"]
+  expect state.blockers(step_on(20, ["GA-1"])) == []
+  expect state.order() == "MAN-1: WP-1:"
+
+  state.documents["GA-1"] = listed_at("B")
+  expect state.blockers(step_on(20, ["GA-1"])) == ["GA-1"]
+}
+
+test "a document that hasn't been sent can be more urgent than one that's needed sooner" {
+  state = project_on(9, [step_on(40, ["WP-1"]), step_on(20, ["GA-1"]), step_on(22, ["WP-1"])])
+  expect state.order() == "WP-1:-1 GA-1:4 MAN-1:"
+}
+
+test "a late review uses up slack, and a waiting revision needs a review of its own" {
+  var state = project_on(30, [step_on(40, ["GA-1"])])
+  expect state.order() == "GA-1:10 MAN-1: WP-1:"
+
+  state.documents["GA-1"] = listed_at("B")
+  expect state.order() == "GA-1:-4 MAN-1: WP-1:"
+}
+
+test "a tie goes to the document that blocks more steps, and then to the longer wait" {
+  expect project_on(9, [step_on(30, ["MAN-1", "WP-1"]), step_on(40, ["WP-1"])]).order()
+    == "WP-1:7 MAN-1:7 GA-1:"
+  expect project_on(9, []).order() == "GA-1: MAN-1: WP-1:"
+}
