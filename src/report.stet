@@ -1,0 +1,176 @@
+// Lays out what the commands print.
+import printf
+import time { days_between }
+import unicode { Align }
+import ./days
+import ./document { Document, Hold, Standing }
+import ./history { History }
+import ./project { Project }
+import ./transmittal
+
+// Whose turn it is, unless the document is approved.
+table turn(standing: Standing) -> Str {
+  :approved             => "approved"
+  :with_customer        => "customer"
+  :ready(_) or :held(_) => "supplier"
+}
+
+pub fn status(state: Project) -> Text {
+  [summary(state), steps(state), chase_list(state), open_comments(state), days_held(state)].join("")
+}
+
+fn summary(state: Project) -> Text {
+  turns = state.documents.map((_, listed) => copy turn(state.standing(listed)))
+  "{one_line(state.contract.project)} on {state.today}\n"
+    + "Documents: {turns.count(each => each == "approved")} approved, "
+    + "{turns.count(each => each == "customer")} with the customer, "
+    + "{turns.count(each => each == "supplier")} with the supplier.\n"
+}
+
+const blockers_per_line = 4
+
+fn steps(state: Project) -> Text {
+  turns = Map.of(
+    state.documents.values(),
+    listed => (copy listed.number, copy turn(state.standing(listed))),
+  )
+  var rows = List<List<Text>>()
+  for step in state.steps.sorted_by(each => each.start) {
+    blockers = state.blockers(step)
+    var lines = List<Text>()
+    for side in ["customer", "supplier"] {
+      numbers = blockers.filter(number => turns.get(number) == side)
+      for line in numbers.chunks(blockers_per_line) { lines.push("{side}: {line.join(", ")}") }
+    }
+
+    verdict = if blockers.is_empty() { "released" } else { "BLOCKED" }
+    rows.push(["{step.start}", step.name, verdict, lines.first() else ""])
+    for at in 1..lines.size { rows.push(["", "", "", lines[at]]) }
+  }
+
+  section("Manufacturing steps", ["Start", "Step", "State", "Waiting for"], rows)
+}
+
+fn chase_list(state: Project) -> Text {
+  var rows = List<List<Text>>()
+  for chase in state.chase_list() {
+    others: Text = if chase.blocks.size > 1 { " +{chase.blocks.size - 1}" } else { "" }
+    rows.push([
+      chase.listed.number,
+      turn(state.standing(chase.listed)),
+      number_or_dash(chase.slack),
+      number_or_dash(chase.waited),
+      "{chase.blocks.first() else "-"}{others}",
+      next_action(state, chase.listed),
+    ])
+  }
+
+  section("Chase first", ["Document", "Turn", "Slack", "Waited", "Blocks", "To do"], rows, [
+    :left,
+    :left,
+    :right,
+    :right,
+  ])
+}
+
+fn next_action(state: Project, listed: Document) -> Text {
+  past = state.book.history_of(listed.number)
+  match listed.standing(past) {
+    :approved => panic("an approved document isn't chased")
+    :with_customer => review_action(listed, past, state.today)
+    :ready(_) => "send rev {listed.revision}, which the next run bundles"
+    :held(hold) => remedy(hold, listed, past)
+  }
+}
+
+fn review_action(listed: Document, past: History, today: time.Date) -> Text {
+  latest = past.rounds.last() else panic("the customer has a revision")
+  left = listed.review_days - days_between(latest.sent, today)
+  span = left.abs().with_noun("day", "days")
+  due: Text = if left < 0 {
+    "{span} overdue"
+  } else if left == 0 {
+    "due today"
+  } else {
+    "due in {span}"
+  }
+
+  is_next_waiting = not listed.revision.is_empty() and not past.has_sent(listed.revision)
+  waiting: Text = if is_next_waiting { " (rev {listed.revision} waits)" } else { "" }
+  "review rev {latest.revision} from {transmittal.name(latest.transmittal)}, {due}{waiting}"
+}
+
+fn remedy(hold: Hold, listed: Document, past: History) -> Text {
+  match hold {
+    :no_revision => "write it, and list its revision"
+    :no_file => match listed.content {
+      :not_named => "list the file of rev {listed.revision}"
+      :missing => "supply {listed.file}, which is missing"
+      :empty => "supply {listed.file}, which is empty"
+      :present(_) => panic("a document that has a file isn't held for one")
+    }
+    :unanswered_comments => answer_action(listed, past)
+    :needs_new_revision if listed.unanswered(past).is_empty() => "replace rev {listed.revision}"
+    :needs_new_revision => "replace rev {listed.revision}, and {answer_action(listed, past)}"
+    :superseded => "correct the list: rev {listed.revision} has been superseded"
+    :changed_since_approval => "restore the file or list a new revision: it isn't the rev {listed.revision} that was approved"
+    :same_file_as(earlier) => "update the file of rev {listed.revision}: it's still rev {earlier}"
+  }
+}
+
+fn answer_action(listed: Document, past: History) -> Text {
+  "answer {listed.unanswered(past).size.with_noun("comment", "comments")}"
+}
+
+fn open_comments(state: Project) -> Text {
+  var rows = List<List<Text>>()
+  for number, listed in state.documents {
+    for comment in state.book.history_of(number).open_comments() {
+      progress = if listed.answers.has(comment.id) { "answered" } else { "UNANSWERED" }
+      rows.push([number, comment.id.revision, comment.id.number, progress, comment.text])
+    }
+  }
+
+  section("Open comments", ["Document", "Rev", "No.", "State", "Comment"], rows)
+}
+
+fn days_held(state: Project) -> Text {
+  // A document's days don't vanish when it's taken off the list.
+  unlisted = state.book.histories.keys().filter(number => not state.documents.has(number))
+  var rows = List<List<Text>>()
+  for number in state.documents.keys() + unlisted {
+    held = days.in_total(state.book.history_of(number), state.today)
+    counts: List<Text> = [number, "{held.customer}", "{held.supplier}"]
+    details: List<Text> = if state.documents.get(number) is some(listed) {
+      [listed.revision, turn(state.standing(listed)), listed.title]
+    } else {
+      ["", "", "(no longer on the document list)"]
+    }
+
+    rows.push(counts + details)
+  }
+
+  section("Days held", ["Document", "Customer", "Supplier", "Rev", "Now", "Title"], rows, [
+    :left,
+    :right,
+    :right,
+  ])
+}
+
+// A section with no rows is left out.
+fn section(
+  title: Str,
+  take headings: List<Text>,
+  rows: [List<Text>],
+  alignments: [Align] = [],
+) -> Text {
+  if rows.is_empty() { return "" }
+  var lines: List<List<Text>> = [headings]
+  for row in rows { lines.push(row.map(cell => one_line(cell))) }
+  "\n{title.upper_ascii()}\n{unicode.format_table(lines, alignments)}"
+}
+
+fn number_or_dash(number: Int?) -> Text { number.map(each => "{each}") else "-" }
+
+// Makes a cell of a sheet safe to print, since it may hold line breaks or terminal codes.
+pub fn one_line(text: Str) -> Text { printf.replace_control_chars(text.words().list().join(" ")) }

@@ -1,0 +1,52 @@
+import ./project { Step }
+import ./samples { comment_on, contract, day, ledger_after_sending, listed_at, review_of }
+
+// GA-1 revision A went out on day 2.
+fn project_on(today: Int, documents: [Document]) -> Project {
+  Project {
+    today: day(today),
+    contract,
+    documents: Map.of(documents, listed => (copy listed.number, copy listed)),
+    steps: [],
+    book: ledger_after_sending("A"),
+  }
+}
+
+test "a step names its blockers side by side" {
+  numbers: List<Text> = ["1", "2", "GA-1", "3", "4", "5"]
+  var state = project_on(9, numbers.map(number => listed_at("A", number)))
+  state.steps = [Step { name: "Weld", start: day(20), needs: numbers }]
+  expect steps(state) == """
+
+    MANUFACTURING STEPS
+    Start       Step  State    Waiting for
+    2021-03-20  Weld  BLOCKED  customer: GA-1
+                               supplier: 1, 2, 3, 4
+                               supplier: 5
+
+    """
+}
+
+test "a review is overdue from the day after its last" {
+  expect next_action(project_on(15, []), listed_at("A")) == "review rev A from T-0001, due in 1 day"
+  expect next_action(project_on(16, []), listed_at("A")) == "review rev A from T-0001, due today"
+  expect next_action(project_on(17, []), listed_at("B"))
+    == "review rev A from T-0001, 1 day overdue (rev B waits)"
+}
+
+test "a rejected revision asks for its answers too" {
+  var state = project_on(9, [])
+  state.book.record_review("GA-1", "A", review_of(:rejected, 5))
+  expect next_action(state, listed_at("A")) == "replace rev A"
+
+  state.book.record_comment("GA-1", comment_on("A"))
+  expect next_action(state, listed_at("A")) == "replace rev A, and answer 1 comment"
+  expect next_action(state, listed_at("B")) == "answer 1 comment"
+}
+
+test "a document that's taken off the list keeps its days" {
+  expect one_line(days_held(project_on(9, [])))
+    .ends_with("GA-1 7 0 (no longer on the document list)")
+}
+
+expect one_line("Too thin.\r\n See\u{1b}[2J") == "Too thin. See\u{fffd}[2J"
