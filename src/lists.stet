@@ -12,8 +12,6 @@ import ./transmittal { Contract }
 const default_review_days: u16 = 14
 
 pub fn read_contract(source: Sheet, edit problems: List<Text>) -> Contract? {
-  claim if result is none { problems.size > 0 }
-
   known_problems = problems.size
   var contracts = List<Contract>()
   rows = source.rows(["project", "supplier", "customer"], edit problems)
@@ -24,7 +22,7 @@ pub fn read_contract(source: Sheet, edit problems: List<Text>) -> Contract? {
   }))
 
   if contracts is [contract] { return contract }
-  if problems.size <= known_problems { problems.push("{source.name}: it needs exactly one row") }
+  if problems.size == known_problems { problems.push("{source.name}: it needs exactly one row") }
   none
 }
 

@@ -1,0 +1,94 @@
+// Reads the files that people keep in a project's folder.
+import codec
+import io
+import sha256
+import time { Date }
+import ./document { Content }
+import ./ledger { Ledger }
+import ./lists
+import ./project { Project }
+import ./reviews
+import ./sheet { Sheet }
+
+// Why a command won't go ahead, in words for the user.
+pub data Refused { problems: List<Text> }
+
+// Brings the ledger up to date with the review sheets. Any mistake in any sheet refuses the whole
+// project, since a row that can't be read may be a comment.
+pub fn read_project(
+  folder: Path,
+  take book: Ledger,
+  today: Date,
+  edit warnings: List<Text>,
+) -> Project {
+  claim if succeeds { result.book.covers == old book.covers }
+
+  if book.last_date() is some(last) and today < last {
+    fail Refused { problems: ["today can't be {today}, since the ledger goes up to {last}"] }
+  }
+
+  var problems = List<Text>()
+  contract = lists.read_contract(read_sheet(folder, "project.csv"), edit problems)
+  var documents = lists.read_documents(read_sheet(folder, "documents.csv"), book, edit problems)
+  steps = lists.read_steps(read_sheet(folder, "steps.csv"), documents, edit problems)
+  reviews.record(review_sheets(folder, edit warnings), today, edit book, edit problems)
+  if io.exists("{folder}/answers.csv") {
+    lists.read_answers(read_sheet(folder, "answers.csv"), book, edit documents, edit problems)
+  }
+
+  if not problems.is_empty() { fail Refused { problems } }
+
+  for _, edit listed in documents {
+    if not listed.file.is_empty() { listed.content = content_of(path_in(folder, listed.file)) }
+  }
+
+  Project {
+    today,
+    contract: contract else panic("a missing contract is a problem"),
+    documents,
+    steps,
+    book,
+  }
+}
+
+fn read_sheet(folder: Path, name: Str) -> Sheet {
+  Sheet { name, bytes: io.read("{folder}/{name}") }
+}
+
+fn review_sheets(folder: Path, edit warnings: List<Text>) -> List<Sheet> {
+  inbox: Path = "{folder}/reviews"
+  if not io.exists(inbox) { return [] }
+
+  var sheets = List<Sheet>()
+  for entry in io.walk(inbox, below => not is_hidden(below)) {
+    if entry.stat.kind == :folder or is_hidden(entry.name) { continue }
+    name = "reviews/{entry.name}"
+    if name.lower_ascii().ends_with(".csv") {
+      sheets.push(Sheet { name, bytes: io.read(entry.path) })
+    } else {
+      warnings.push("{name} wasn't read, since it isn't a .csv file")
+    }
+  }
+
+  sheets
+}
+
+// Spreadsheets keep such files beside the ones that they have open.
+fn is_hidden(path: Str) -> Bool {
+  name = path.cut_last('/').1 else path
+  name.starts_with(".") or name.starts_with("~$")
+}
+
+// The path of a file that the document list names.
+pub fn path_in(folder: Path, file: Str) -> Path {
+  folder.inside(file) else panic("the document list only names files inside the folder")
+}
+
+fn content_of(path: Path) -> Content {
+  file = io.open(path) catch io.Error { reason: :missing, .. } { return :missing }
+  if file.size() == 0 { return :empty }
+
+  var hash = sha256.Sha256.new()
+  file.read_with(chunk => hash.add(chunk))
+  :present(codec.hex(hash.digest()))
+}
