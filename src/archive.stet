@@ -1,8 +1,16 @@
-// The files that this program keeps in a project's folder.
+// The files that this program keeps in a project's folder: ledger.json and the bundles in issued/.
+//
+// A bundle is staged, then the ledger is saved, and then the bundle is published. Saving the ledger
+// is what issues it. If a run stops before that, the next one discards what was staged, and if it
+// stops after, the next one publishes it.
+import codec
 import io
 import json
+import sha256
 import ./ledger { Ledger }
-import ./scan { Refused }
+import ./reviews
+import ./scan { Refused, path_in }
+import ./transmittal { Item, Transmittal }
 
 pub fn load(folder: Path) -> Ledger {
   saved = io.read("{folder}/ledger.json") catch io.Error { reason: :missing, .. } {
@@ -12,4 +20,56 @@ pub fn load(folder: Path) -> Ledger {
   json.decode_saved<Ledger>(saved) catch e {
     fail Refused { problems: ["ledger.json is damaged: {e}"] }
   }
+}
+
+pub fn save(folder: Path, book: Ledger) {
+  io.save("{folder}/ledger.json", json.pretty(json.encode(book)))
+}
+
+pub fn stage(folder: Path, issued: Transmittal, cover: Str) {
+  bundle: Path = "{folder}/.staging/{transmittal.name(issued.number)}"
+  io.remove_tree(bundle)
+  io.make_folders(bundle)
+  io.save("{bundle}/cover.html", cover, durable: false)
+  io.save("{bundle}/review.csv", reviews.blank_sheet(issued), durable: false)
+  for item in issued.items { copy_item(item, folder, bundle) }
+  io.sync_tree(bundle)
+}
+
+// The copy has to be the very file that the cover sheet describes.
+fn copy_item(item: Item, folder: Path, bundle: Path) {
+  target = "files/{item.file}"
+  io.make_folders(path_in(bundle, target.cut_last('/').0), durable: false)
+
+  source = io.open(path_in(folder, item.file))
+  var hash = sha256.Sha256.new()
+  io.save_with(path_in(bundle, target), durable: false, add => source.read_with(chunk => {
+    hash.add(chunk)
+    add(chunk)
+  }))
+
+  if codec.hex(hash.digest()) != item.sha256 {
+    fail Refused { problems: ["{item.file} changed during the run, so run it again"] }
+  }
+}
+
+// Moves each staged bundle that the saved ledger has into issued/, and returns their names.
+pub fn publish(folder: Path, book: Ledger) -> List<Text> {
+  staging: Path = "{folder}/.staging"
+  var published = List<Text>()
+  for number in bundles_in(staging) {
+    if number > book.covers.size { continue }
+    name = transmittal.name(number)
+    io.make_folders("{folder}/issued")
+    io.rename_new("{staging}/{name}", "{folder}/issued/{name}")
+    published.push(name)
+  }
+
+  io.remove_tree(staging)
+  published
+}
+
+fn bundles_in(parent: Path) -> List<Int> {
+  names = io.list_names(parent) catch io.Error { reason: :missing, .. } { return [] }
+  names.filter_map(name => transmittal.number_of(name)).sorted()
 }

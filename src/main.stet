@@ -5,8 +5,17 @@ import system
 import time { Date }
 import zone
 import ./archive
+import ./commands
+import ./ledger
 import ./report
 import ./scan { Refused }
+
+// No command saves a ledger in which an issued cover sheet has changed or gone.
+claim before archive.save(_, now) {
+  last archive.load returned was and ledger.keeps_covers(was, now)
+}
+
+claim never uses files except [files.read, io.lock, archive.stage, archive.save, archive.publish]
 
 // Tracks the documents that a customer has to approve, and bundles the next submission.
 data Options {
@@ -15,6 +24,7 @@ data Options {
 }
 
 type Command =
+  | run(folder: cli.File)     // record the reviews, bundle what's eligible, and report
   | report(folder: cli.File)  // show what's released, blocked and late, and change nothing
 
 Options is cli.Cli { today as "--today DATE", command as "COMMAND" }
@@ -25,9 +35,15 @@ fn local_date() -> Date { zone.local(system.time_zone()).to_local(Clock.now()).d
 fn execute(options: Options, edit warnings: List<Text>) -> Text {
   today = options.today else local_date()
   match options.command {
-    :report(folder) => report.status(
-      scan.read_project(folder.path(), archive.load(folder.path()), today, edit warnings)
-    )
+    :run(folder) => {
+      // A mistyped year would stay in the ledger, and refuse every run until it came.
+      if today > local_date() {
+        fail Refused { problems: ["a run can't be dated in the future"] }
+      }
+
+      commands.run(folder.path(), today, edit warnings)
+    }
+    :report(folder) => commands.show_status(folder.path(), today, edit warnings)
   }
 }
 

@@ -1,5 +1,8 @@
 // These tests run the real main on a simulated machine, with a project in the folder p.
-import server/scenarios { CommandResult, remove_file, run_command, write_file }
+import server/scenarios {
+  CommandResult, check_all_or_nothing, check_concurrent, read_file, remove_file, run_command,
+  write_file,
+}
 
 const list_headings = "document,title,revision,file\n"
 const review_headings = "document,revision,returned,verdict,comment_no,comment\n"
@@ -89,4 +92,98 @@ test "a wrong command line and a missing file have their own exit codes" with sc
       stderr: "submittals: \"p/steps.csv\": no such file or folder\n",
     }
   })
+}
+
+fn contents(path: Str) -> Text { read_file(path) else panic("the file is missing") }
+
+// Both documents go out on day 1. On day 5, GA-1 is rejected with a comment and WP-1 is approved.
+fn first_round() {
+  expect on_day(1, "run p").stdout.starts_with("Issued T-0001.")
+  write_file(
+    "p/reviews/1.csv",
+    "{review_headings}GA-1,A,2021-03-05,rejected,1,Too thin\nWP-1,A,2021-03-05,approved,,\n",
+  )
+}
+
+fn list_revision_b() {
+  write_file(
+    "p/documents.csv",
+    "{list_headings}GA-1,Gate valve,B,pdf/ga.pdf\nWP-1,Welding,A,wp.pdf\n",
+  )
+  write_file("p/pdf/ga.pdf", "valve B")
+}
+
+fn answer_comment() {
+  write_file("p/answers.csv", "document,revision,comment_no,answer\nGA-1,A,1,Now 12 mm\n")
+}
+
+test "a comment holds a revision back until it's answered, even if its sheet is gone"
+    with scenarios {
+  with_project(() => {
+    first_round()
+    first_cover = contents("p/issued/T-0001/cover.html")
+    expect on_day(6, "run p").stdout.starts_with("Nothing is ready")
+
+    remove_file("p/reviews/1.csv")
+    list_revision_b()
+    held = on_day(7, "run p").stdout
+    expect held.starts_with("Nothing is ready") and held.contains("UNANSWERED  Too thin")
+
+    answer_comment()
+    expect on_day(8, "run p").stdout.starts_with("Issued T-0002.")
+    expect contents("p/issued/T-0002/cover.html").contains("<td>Too thin</td><td>Now 12 mm</td>")
+    expect contents("p/issued/T-0002/files/pdf/ga.pdf") == "valve B"
+    expect read_file("p/issued/T-0002/files/wp.pdf") is none
+    expect contents("p/issued/T-0001/files/pdf/ga.pdf") == "valve A"
+    expect contents("p/issued/T-0001/cover.html") == first_cover
+  })
+}
+
+test "the bundle's review sheet releases the steps, until a file is edited" with scenarios {
+  with_project(() => {
+    _ = on_day(1, "run p")
+    write_file(
+      "p/reviews/1.csv",
+      contents("p/issued/T-0001/review.csv").replace(";;;;", ";4.3.2021;Approved;;"),
+    )
+    expect on_day(5, "run p").stdout.count("released") == 2
+
+    write_file("p/wp.pdf", "welding A, touched up")
+    edited = on_day(6, "run p").stdout
+    expect edited.starts_with("Nothing is ready")
+      and edited.contains("Weld   BLOCKED   supplier: WP-1")
+  })
+}
+
+test "a run can't go back in time, or into the future" with scenarios {
+  with_project(() => {
+    _ = on_day(2, "run p")
+    expect on_day(1, "run p")
+      == refusal("today can't be 2021-03-01, since the ledger goes up to 2021-03-02")
+    expect run_command("run p --today 9021-03-03") == refusal("a run can't be dated in the future")
+  })
+}
+
+fn prepare_second_bundle() {
+  first_round()
+  list_revision_b()
+  answer_comment()
+}
+
+test "whatever fails, a bundle is issued whole or not at all" with scenarios {
+  set_time_limit(300s)
+  is_second = each(false, true)
+  with_project(() => {
+    if is_second { prepare_second_bundle() }
+    check_all_or_nothing("run p --today 2021-03-08", reads: ["report p --today 2021-03-08"])
+  })
+}
+
+test "two commands at once act as if one ran after the other" with scenarios {
+  set_time_limit(120s)
+  first = each("run", "report")
+  second = each("run", "report")
+  with_project(
+    () => check_concurrent("{first} p --today 2021-03-08", "{second} p --today 2021-03-08")
+  )
 }

@@ -1,10 +1,23 @@
-// Reads the customer's review sheets into the ledger.
+// Makes blank review sheets, and reads the returned ones into the ledger.
+import csv
 import time { Date }
 import ./history { Comment, CommentId, Mismatch, Review, Verdict }
 import ./ledger { Ledger }
 import ./sheet { Invalid, Row, Sheet, each_row }
+import ./transmittal { Transmittal }
 
 const columns: [Str; 6] = ["document", "revision", "returned", "verdict", "comment_no", "comment"]
+
+// It has semicolons and a byte-order mark, as a spreadsheet that's set to Norwegian expects.
+pub fn blank_sheet(issued: Transmittal) -> Text {
+  var writer = csv.Writer.for_people(';', [:words, :words])
+  writer.write_row(columns.map(column => "{column}"))
+  for item in issued.items {
+    writer.write_row([item.document, item.revision, "", "", "", ""])
+  }
+
+  "\u{feff}{writer.take_text()}"
+}
 
 // A row may have a verdict, a comment or both. The verdicts are recorded first, so the order of the
 // rows and of the sheets doesn't matter.

@@ -19,6 +19,11 @@ pub data Transmittal { number: Size, date: Date, items: List<Item> }
 
 pub fn name(number: Int) -> Text { "T-{number.zero_pad(4)}" }
 
+pub fn number_of(text: Str) -> Int? {
+  number = try (try text.strip_prefix("T-")).to_int()
+  if number >= 1 and name(number) == text { number } else { none }
+}
+
 const style: Html = embed "cover_style.html"
 
 pub fn Transmittal.cover_sheet(self, contract: Contract) -> Text {

@@ -1,0 +1,36 @@
+// Each command returns what to print.
+import io
+import time { Date }
+import ./archive
+import ./project { Project }
+import ./report
+import ./scan
+
+pub fn run(folder: Path, today: Date, edit warnings: List<Text>) -> Text {
+  // A bundle never appears before the ledger remembers it.
+  claim before archive.publish(_, book) { archive.save(book: book) returned _ }
+
+  _lock = io.lock("{folder}/")
+  var state = scan.read_project(folder, archive.load(folder), today, edit warnings)
+  if state.book.issue(state.contract, state.documents.values(), today) is some(issued) {
+    archive.stage(folder, issued, state.book.covers[issued.number - 1])
+  }
+
+  archive.save(folder, state.book)
+  published = archive.publish(folder, state.book)
+  news = published
+    .map(name => "Issued {name}. Send the folder issued/{name} to the customer.\n")
+    .join("")
+  "{if news.is_empty() { "Nothing is ready to send.\n" } else { news }}\n{report.status(state)}"
+}
+
+pub fn show_status(folder: Path, today: Date, edit warnings: List<Text>) -> Text {
+  report.status(inspect(folder, today, edit warnings))
+}
+
+fn inspect(folder: Path, today: Date, edit warnings: List<Text>) -> Project {
+  claim never uses files except [files.read, io.lock]
+
+  _lock = io.lock("{folder}/", shared: true)
+  scan.read_project(folder, archive.load(folder), today, edit warnings)
+}
