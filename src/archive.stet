@@ -12,7 +12,22 @@ import ./reviews
 import ./scan { Refused, path_in }
 import ./transmittal { Item, Transmittal }
 
+// A ledger that's been lost or restored from an old backup is refused, since it would send
+// revisions again, under numbers that are taken.
 pub fn load(folder: Path) -> Ledger {
+  book = read_ledger(folder)
+  if bundles_in("{folder}/issued").last() is some(latest) and latest > book.covers.size {
+    fail Refused {
+      problems: [
+        "{transmittal.name(latest)} was issued, but isn't in ledger.json: restore the latest ledger",
+      ],
+    }
+  }
+
+  book
+}
+
+fn read_ledger(folder: Path) -> Ledger {
   saved = io.read("{folder}/ledger.json") catch io.Error { reason: :missing, .. } {
     return Ledger.new()
   }
@@ -67,6 +82,22 @@ pub fn publish(folder: Path, book: Ledger) -> List<Text> {
 
   io.remove_tree(staging)
   published
+}
+
+// Warns of each cover sheet that isn't in issued/ as the ledger has it.
+pub fn check_covers(folder: Path, book: Ledger, edit warnings: List<Text>) {
+  staged = bundles_in("{folder}/.staging")
+  for at, cover in book.covers {
+    name = transmittal.name(at + 1)
+    path: Path = "{folder}/issued/{name}/cover.html"
+    if staged.has(at + 1) {
+      warnings.push("the run that issued {name} was cut short, and the next run will finish it")
+    } else if not io.exists(path) or io.read(path) != cover.bytes {
+      warnings.push(
+        "issued/{name}/cover.html was changed or removed: the command `cover` prints the original"
+      )
+    }
+  }
 }
 
 fn bundles_in(parent: Path) -> List<Int> {

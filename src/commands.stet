@@ -4,7 +4,8 @@ import time { Date }
 import ./archive
 import ./project { Project }
 import ./report
-import ./scan
+import ./scan { Refused }
+import ./transmittal
 
 pub fn run(folder: Path, today: Date, edit warnings: List<Text>) -> Text {
   // A bundle never appears before the ledger remembers it.
@@ -18,6 +19,7 @@ pub fn run(folder: Path, today: Date, edit warnings: List<Text>) -> Text {
 
   archive.save(folder, state.book)
   published = archive.publish(folder, state.book)
+  archive.check_covers(folder, state.book, edit warnings)
   news = published
     .map(name => "Issued {name}. Send the folder issued/{name} to the customer.\n")
     .join("")
@@ -28,9 +30,19 @@ pub fn show_status(folder: Path, today: Date, edit warnings: List<Text>) -> Text
   report.status(inspect(folder, today, edit warnings))
 }
 
+pub fn show_cover(folder: Path, name: Str) -> Text {
+  _lock = io.lock("{folder}/", shared: true)
+  book = archive.load(folder)
+  wanted = transmittal.number_of(name.upper_ascii()) else name.to_int()
+  if wanted is some(number) and 1 <= number <= book.covers.size { return book.covers[number - 1] }
+  fail Refused { problems: ["there's no transmittal {name}"] }
+}
+
 fn inspect(folder: Path, today: Date, edit warnings: List<Text>) -> Project {
   claim never uses files except [files.read, io.lock]
 
   _lock = io.lock("{folder}/", shared: true)
-  scan.read_project(folder, archive.load(folder), today, edit warnings)
+  book = archive.load(folder)
+  archive.check_covers(folder, book, edit warnings)
+  scan.read_project(folder, book, today, edit warnings)
 }

@@ -24,8 +24,9 @@ data Options {
 }
 
 type Command =
-  | run(folder: cli.File)     // record the reviews, bundle what's eligible, and report
+  | run(folder: cli.File)  // record the reviews, bundle what's eligible, and report
   | report(folder: cli.File)  // show what's released, blocked and late, and change nothing
+  | cover(folder: cli.File, transmittal: Text)  // print a cover sheet as it was issued
 
 Options is cli.Cli { today as "--today DATE", command as "COMMAND" }
 
@@ -43,6 +44,7 @@ fn execute(options: Options, edit warnings: List<Text>) -> Text {
 
       commands.run(folder.path(), today, edit warnings)
     }
+    :cover(folder, name) => commands.show_cover(folder.path(), name)
     :report(folder) => commands.show_status(folder.path(), today, edit warnings)
   }
 }

@@ -187,3 +187,43 @@ test "two commands at once act as if one ran after the other" with scenarios {
     () => check_concurrent("{first} p --today 2021-03-08", "{second} p --today 2021-03-08")
   )
 }
+
+test "an edited cover sheet is noticed, and the original can be printed" with scenarios {
+  with_project(() => {
+    _ = on_day(1, "run p")
+    path = "p/issued/T-0001/cover.html"
+    original = contents(path)
+    if each(false, true) {
+      remove_file(path)
+    } else {
+      write_file(path, original.replace("03-01", "02-01"))
+    }
+
+    expect on_day(2, each("run p", "report p")).stderr.contains("cover.html was changed or removed")
+    for name in ["1", "T-0001"] {
+      expect run_command("cover p {name}") == CommandResult { stdout: original }
+    }
+
+    for name in ["0", "2", "x"] {
+      expect run_command("cover p {name}") == refusal("there's no transmittal {name}")
+    }
+  })
+}
+
+test "an old, lost or damaged ledger can't reuse a number" with scenarios {
+  with_project(() => {
+    prepare_second_bundle()
+    backup = contents("p/ledger.json")
+    _ = on_day(8, "run p")
+
+    behind = refusal("T-0002 was issued, but isn't in ledger.json: restore the latest ledger")
+    write_file("p/ledger.json", backup)
+    expect on_day(9, "run p") == behind
+    remove_file("p/ledger.json")
+    expect on_day(9, "run p") == behind
+
+    write_file("p/ledger.json", backup.first_bytes(99))
+    expect on_day(9, "run p").stderr.starts_with("submittals: ledger.json is damaged")
+    expect contents("p/ledger.json") == backup.first_bytes(99)
+  })
+}
