@@ -2,18 +2,23 @@
 import io
 import time { Date }
 import ./archive
+import ./ledger { Ledger }
 import ./project { Project }
 import ./report
 import ./scan { Refused }
+import ./sheet
 import ./transmittal
 
-pub fn run(folder: Path, today: Date, edit warnings: List<Text>) -> Text {
+// `reread` has the documents whose latest review is to be taken from the sheets alone.
+pub data Request { today: Date, reread: List<Text> }
+
+pub fn run(folder: Path, request: Request, edit warnings: List<Text>) -> Text {
   // A bundle never appears before the ledger remembers it.
   claim before archive.publish(_, book) { archive.save(book: book) returned _ }
 
   _lock = io.lock("{folder}/")
-  var state = scan.read_project(folder, archive.load(folder), today, edit warnings)
-  if state.book.issue(state.contract, state.documents.values(), today) is some(issued) {
+  var state = read_project(folder, archive.load(folder), request, edit warnings)
+  if state.book.issue(state.contract, state.documents.values(), state.today) is some(issued) {
     archive.stage(folder, issued, state.book.covers[issued.number - 1])
   }
 
@@ -26,8 +31,8 @@ pub fn run(folder: Path, today: Date, edit warnings: List<Text>) -> Text {
   "{if news.is_empty() { "Nothing is ready to send.\n" } else { news }}\n{report.status(state)}"
 }
 
-pub fn show_status(folder: Path, today: Date, edit warnings: List<Text>) -> Text {
-  report.status(inspect(folder, today, edit warnings))
+pub fn show_status(folder: Path, request: Request, edit warnings: List<Text>) -> Text {
+  report.status(inspect(folder, request, edit warnings))
 }
 
 pub fn show_cover(folder: Path, name: Str) -> Text {
@@ -38,11 +43,28 @@ pub fn show_cover(folder: Path, name: Str) -> Text {
   fail Refused { problems: ["there's no transmittal {name}"] }
 }
 
-fn inspect(folder: Path, today: Date, edit warnings: List<Text>) -> Project {
+fn inspect(folder: Path, request: Request, edit warnings: List<Text>) -> Project {
   claim never uses files except [files.read, io.lock]
 
   _lock = io.lock("{folder}/", shared: true)
   book = archive.load(folder)
   archive.check_covers(folder, book, edit warnings)
-  scan.read_project(folder, book, today, edit warnings)
+  read_project(folder, book, request, edit warnings)
+}
+
+fn read_project(
+  folder: Path,
+  take book: Ledger,
+  request: Request,
+  edit warnings: List<Text>,
+) -> Project {
+  claim if succeeds { result.book.covers == old book.covers }
+
+  for number in request.reread {
+    if not book.forget_latest_review(sheet.to_code(number)) {
+      fail Refused { problems: ["{number} has never been sent"] }
+    }
+  }
+
+  scan.read_project(folder, book, request.today, edit warnings)
 }

@@ -147,3 +147,12 @@ pub fn History.record_comment(edit self, comment: Comment) {
 
   @comments.push(comment)
 }
+
+// Lets a mistyped review be entered again. Only the latest revision's can be, since a cover sheet
+// has been issued on the strength of each earlier one.
+pub fn History.forget_latest_review(edit self) {
+  if @rounds.is_empty() { return }
+  edit latest = @rounds[@rounds.size - 1]
+  latest.review = none
+  @comments.retain(comment => comment.id.revision != latest.revision)
+}

@@ -36,6 +36,13 @@ pub fn Ledger.record_comment(edit self, number: Str, comment: Comment) {
   past.record_comment(comment)
 }
 
+// Returns false if the document has never been sent.
+pub fn Ledger.forget_latest_review(edit self, number: Str) -> Bool {
+  edit past = @histories.get(number) else return false
+  past.forget_latest_review()
+  true
+}
+
 spec fn answers_every_comment(item: Item, past: History) -> Bool {
   every comment in past.comments {
     if past.is_open(comment) { history.has_reply(item.replies, comment) }

@@ -19,7 +19,8 @@ claim never uses files except [files.read, io.lock, archive.stage, archive.save,
 
 // Tracks the documents that a customer has to approve, and bundles the next submission.
 data Options {
-  today: Date?,  // act as on this date, such as 2027-03-31
+  today: Date?,        // act as on this date, such as 2027-03-31
+  reread: List<Text>,  // forget this document's latest review, and read its sheets afresh
   command: Command,
 }
 
@@ -28,24 +29,26 @@ type Command =
   | report(folder: cli.File)  // show what's released, blocked and late, and change nothing
   | cover(folder: cli.File, transmittal: Text)  // print a cover sheet as it was issued
 
-Options is cli.Cli { today as "--today DATE", command as "COMMAND" }
+Options is cli.Cli {
+  today as "--today DATE", reread as "--reread DOCUMENT", command as "COMMAND"
+}
 
 fn local_date() -> Date { zone.local(system.time_zone()).to_local(Clock.now()).date }
 
 // Returns what to print.
 fn execute(options: Options, edit warnings: List<Text>) -> Text {
-  today = options.today else local_date()
+  request = commands.Request { today: options.today else local_date(), reread: options.reread }
   match options.command {
     :run(folder) => {
       // A mistyped year would stay in the ledger, and refuse every run until it came.
-      if today > local_date() {
+      if request.today > local_date() {
         fail Refused { problems: ["a run can't be dated in the future"] }
       }
 
-      commands.run(folder.path(), today, edit warnings)
+      commands.run(folder.path(), request, edit warnings)
     }
     :cover(folder, name) => commands.show_cover(folder.path(), name)
-    :report(folder) => commands.show_status(folder.path(), today, edit warnings)
+    :report(folder) => commands.show_status(folder.path(), request, edit warnings)
   }
 }
 

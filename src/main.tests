@@ -227,3 +227,28 @@ test "an old, lost or damaged ledger can't reuse a number" with scenarios {
     expect contents("p/ledger.json") == backup.first_bytes(99)
   })
 }
+
+test "a mistyped approval is corrected only on request" with scenarios {
+  with_project(() => {
+    first_round()
+    _ = on_day(6, "run p")
+    write_file("p/reviews/1.csv", "{review_headings}WP-1,A,2021-03-05,rejected,1,Preheat\n")
+    expect on_day(7, "run p").exit_code == 1
+    expect on_day(7, "run p --reread WP-2") == refusal("WP-2 has never been sent")
+
+    corrected = on_day(7, "run p --reread wp-1")
+    expect corrected.stdout.contains("0 approved") and corrected.stdout.count("UNANSWERED") == 2
+    expect on_day(7, "run p") == corrected
+  })
+}
+
+test "a review that a later cover sheet rests on can't be corrected" with scenarios {
+  with_project(() => {
+    prepare_second_bundle()
+    _ = on_day(8, "run p")
+    write_file("p/reviews/1.csv", "{review_headings}GA-1,A,2021-03-05,approved,,\n")
+    expect on_day(9, "run p --reread GA-1") == refusal(
+      "reviews/1.csv, row 2: GA-1 revision A is already recorded as rejected on 2021-03-05"
+    )
+  })
+}

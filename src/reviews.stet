@@ -47,7 +47,7 @@ fn record_verdict(row: Row, today: Date, edit book: Ledger) {
   number = row.code("document")
   revision = revision_in(row, book)
   book.record_review(number, revision, Review { returned, verdict }) catch mismatch {
-    fail explain(mismatch, number, revision)
+    fail explain(mismatch, book, number, revision)
   }
 }
 
@@ -55,7 +55,7 @@ fn record_comment(row: Row, edit book: Ledger) {
   number = row.code("document")
   comment = Comment { id: comment_id_in(row, book), text: row.required("comment") }
   book.record_comment(number, comment) catch mismatch {
-    fail explain(mismatch, number, comment.id.revision)
+    fail explain(mismatch, book, number, comment.id.revision)
   }
 }
 
@@ -70,7 +70,7 @@ pub fn comment_id_in(row: Row, book: Ledger) -> CommentId {
   }
 }
 
-fn explain(mismatch: Mismatch, number: Str, revision: Str) -> Invalid {
+fn explain(mismatch: Mismatch, book: Ledger, number: Str, revision: Str) -> Invalid {
   reason: Text = match mismatch {
     :never_sent => "has never been sent"
     :returned_before_sent(sent) => "wasn't sent until {sent}"
@@ -79,5 +79,8 @@ fn explain(mismatch: Mismatch, number: Str, revision: Str) -> Invalid {
     :other_text(known) => "already has another comment with this number: {known}"
   }
 
-  Invalid { message: "{number} revision {revision} {reason}" }
+  can_reread = mismatch is :other_review(_) | :other_text(_)
+    and book.history_of(number).rounds.last()?.revision == revision
+  advice: Text = if can_reread { " (to correct that, use --reread {number})" } else { "" }
+  Invalid { message: "{number} revision {revision} {reason}{advice}" }
 }

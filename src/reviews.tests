@@ -35,6 +35,7 @@ fn problems_of(lines: [Str]) -> Text {
 }
 
 test "each mistake in a review sheet is named" {
+  advice = "(to correct that, use --reread GA-1)"
   expect problems_of(["GA-1,B,2021-03-05,approved,,"]) == "GA-1 revision B has never been sent"
   expect problems_of(["GA-2,A,2021-03-05,approved,,"]) == "GA-2 revision A has never been sent"
   expect problems_of(["GA-1,A,2021-03-01,approved,,"])
@@ -47,7 +48,7 @@ test "each mistake in a review sheet is named" {
   expect problems_of([",,,,2,Too thin"]) == "document is blank"
   expect problems_of(["GA-1,A,,,1,Too thin"]) == "GA-1 revision A has a comment but no verdict"
   expect problems_of(["GA-1,A,2021-03-05,rejected,,", "GA-1,A,2021-03-05,approved,,"])
-    == "GA-1 revision A is already recorded as rejected on 2021-03-05"
+    == "GA-1 revision A is already recorded as rejected on 2021-03-05 {advice}"
   expect problems_of(["GA-1,A,2021-03-05,rejected,1,Too thin", "GA-1,A,,,1,Too long"])
-    == "GA-1 revision A already has another comment with this number: Too thin"
+    == "GA-1 revision A already has another comment with this number: Too thin {advice}"
 }

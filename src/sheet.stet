@@ -66,7 +66,9 @@ pub fn Row.required(self, column: Str) -> Text {
 }
 
 // A document's number, a revision or a comment's number, which is the same in any case of letters.
-pub fn Row.code(self, column: Str) -> Text { unicode.upper(unicode.name_key(@required(column))) }
+pub fn to_code(text: Str) -> Text { unicode.upper(unicode.name_key(text)) }
+
+pub fn Row.code(self, column: Str) -> Text { to_code(@required(column)) }
 
 pub fn Row.date(self, column: Str) -> Date {
   parse_date(@required(column))
