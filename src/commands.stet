@@ -35,6 +35,15 @@ pub fn show_status(folder: Path, request: Request, edit warnings: List<Text>) ->
   report.status(inspect(folder, request, edit warnings))
 }
 
+pub fn show_history(folder: Path, name: Str, request: Request, edit warnings: List<Text>) -> Text {
+  state = inspect(folder, request, edit warnings)
+  number = sheet.to_code(name)
+  past = state.book.histories.get(number) else fail never_sent(name)
+  report.document_history(number, past, state.today)
+}
+
+fn never_sent(name: Str) -> Refused { Refused { problems: ["{name} has never been sent"] } }
+
 pub fn show_cover(folder: Path, name: Str) -> Text {
   _lock = io.lock("{folder}/", shared: true)
   book = archive.load(folder)
@@ -61,9 +70,7 @@ fn read_project(
   claim if succeeds { result.book.covers == old book.covers }
 
   for number in request.reread {
-    if not book.forget_latest_review(sheet.to_code(number)) {
-      fail Refused { problems: ["{number} has never been sent"] }
-    }
+    if not book.forget_latest_review(sheet.to_code(number)) { fail never_sent(number) }
   }
 
   scan.read_project(folder, book, request.today, edit warnings)

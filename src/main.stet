@@ -25,8 +25,9 @@ data Options {
 }
 
 type Command =
-  | run(folder: cli.File)  // record the reviews, bundle what's eligible, and report
-  | report(folder: cli.File)  // show what's released, blocked and late, and change nothing
+  | run(folder: cli.File)                       // record reviews, issue a bundle, and report
+  | report(folder: cli.File)                    // report, and change nothing
+  | history(folder: cli.File, document: Text)   // show one document's revisions, days and comments
   | cover(folder: cli.File, transmittal: Text)  // print a cover sheet as it was issued
 
 Options is cli.Cli {
@@ -47,6 +48,7 @@ fn execute(options: Options, edit warnings: List<Text>) -> Text {
 
       commands.run(folder.path(), request, edit warnings)
     }
+    :history(folder, name) => commands.show_history(folder.path(), name, request, edit warnings)
     :cover(folder, name) => commands.show_cover(folder.path(), name)
     :report(folder) => commands.show_status(folder.path(), request, edit warnings)
   }

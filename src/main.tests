@@ -252,3 +252,27 @@ test "a review that a later cover sheet rests on can't be corrected" with scenar
     )
   })
 }
+
+test "a document's history accounts for every day" with scenarios {
+  with_project(() => {
+    prepare_second_bundle()
+    _ = on_day(8, "run p")
+    write_file("p/reviews/2.csv", "{review_headings}GA-1,B,2021-03-18,approved,,\n")
+    expect on_day(30, "history p ga-2") == refusal("ga-2 has never been sent")
+    expect on_day(30, "history p ga-1").stdout == """
+      GA-1 on 2021-03-30
+      Days held: 14 by the customer, 3 by the supplier.
+
+      REVISIONS
+      Rev  Customer  Supplier  Transmittal  Sent        Returned
+      A           4         3  T-0001       2021-03-01  2021-03-05 rejected
+      B          10         0  T-0002       2021-03-08  2021-03-18 approved
+
+      COMMENTS
+      Rev  No.  State   Comment
+      A    1    closed  Too thin
+                        Answer with rev B: Now 12 mm
+
+      """
+  })
+}

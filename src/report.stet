@@ -157,6 +157,39 @@ fn days_held(state: Project) -> Text {
   ])
 }
 
+// Shows what the customer has seen of one document, and where its days went.
+pub fn document_history(number: Str, past: History, today: time.Date) -> Text {
+  var revisions = List<List<Text>>()
+  for at, round in past.rounds {
+    held = days.in_round(past, at, today)
+    revisions.push([
+      round.revision,
+      "{held.customer}",
+      "{held.supplier}",
+      transmittal.name(round.transmittal),
+      "{round.sent}",
+      round.review.map(review => "{review.returned} {review.verdict.name}") else "-",
+    ])
+  }
+
+  var comments = List<List<Text>>()
+  for comment in past.comments {
+    progress = if past.is_open(comment) { "open" } else { "closed" }
+    comments.push([comment.id.revision, comment.id.number, progress, comment.text])
+    for round in past.rounds {
+      reply = round.replies.first_where(each => each.comment == comment) else continue
+      comments.push(["", "", "", "Answer with rev {round.revision}: {reply.answer}"])
+    }
+  }
+
+  total = days.in_total(past, today)
+  headings: List<Text> = ["Rev", "Customer", "Supplier", "Transmittal", "Sent", "Returned"]
+  "{one_line(number)} on {today}\n"
+    + "Days held: {total.customer} by the customer, {total.supplier} by the supplier.\n"
+    + section("Revisions", headings, revisions, [:left, :right, :right])
+    + section("Comments", ["Rev", "No.", "State", "Comment"], comments)
+}
+
 // A section with no rows is left out.
 fn section(
   title: Str,
