@@ -45,7 +45,7 @@ pub data Chase {
 
 // A lower rank is more urgent.
 fn Chase.rank(self) -> (Bool, Int, Int, Int) {
-  (@slack is none, @slack else 0, -@blocks.size, -(@waited else 0))
+  (@slack is none, @slack else 0, -(@waited else 0), -@blocks.size)
 }
 
 pub fn Project.chase_list(self) -> List<Chase> {
@@ -73,13 +73,15 @@ pub fn Project.chase_list(self) -> List<Chase> {
 }
 
 // Supposes that the supplier sends the revision at once, and that the customer approves it on the
-// last day of the review period, or today if that has passed.
+// last day of the review period. An overdue review may not even have begun, so it gets a whole
+// period again. Otherwise it would look less urgent than one that's on time.
 fn days_to_approval(listed: Document, past: History, today: Date) -> Int {
   period = Int(listed.review_days)
   latest = past.rounds.last() else return period
   if latest.review is not none { return period }
 
-  remaining = max(period - days_between(latest.sent, today), 0)
+  elapsed = days_between(latest.sent, today)
+  remaining = if elapsed > period { period } else { period - elapsed }
   if latest.revision == listed.revision { remaining } else { remaining + period }
 }
 

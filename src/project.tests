@@ -40,15 +40,19 @@ test "a document that hasn't been sent can be more urgent than one that's needed
   expect state.order() == "WP-1:-1 GA-1:4 MAN-1:"
 }
 
-test "a late review uses up slack, and a waiting revision needs a review of its own" {
+test "an overdue review needs a whole period, and so does a revision that waits for it" {
+  expect project_on(16, [step_on(40, ["GA-1"])]).order() == "GA-1:24 MAN-1: WP-1:"
+
   var state = project_on(30, [step_on(40, ["GA-1"])])
-  expect state.order() == "GA-1:10 MAN-1: WP-1:"
+  expect state.order() == "GA-1:-4 MAN-1: WP-1:"
 
   state.documents["GA-1"] = listed_at("B")
-  expect state.order() == "GA-1:-4 MAN-1: WP-1:"
+  expect state.order() == "GA-1:-18 MAN-1: WP-1:"
 }
 
-test "a tie goes to the document that blocks more steps, and then to the longer wait" {
+test "a tie goes to the longer wait, and then to the document that blocks more steps" {
+  expect project_on(20, [step_on(40, ["GA-1", "WP-1"]), step_on(50, ["WP-1"])]).order()
+    == "GA-1:6 WP-1:6 MAN-1:"
   expect project_on(9, [step_on(30, ["MAN-1", "WP-1"]), step_on(40, ["WP-1"])]).order()
     == "WP-1:7 MAN-1:7 GA-1:"
   expect project_on(9, []).order() == "GA-1: MAN-1: WP-1:"
