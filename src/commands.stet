@@ -25,10 +25,19 @@ pub fn run(folder: Path, request: Request, edit warnings: List<Text>) -> Text {
   archive.save(folder, state.book)
   published = archive.publish(folder, state.book)
   archive.check_covers(folder, state.book, edit warnings)
-  news = published
-    .map(name => "Issued {name}. Send the folder issued/{name} to the customer.\n")
-    .join("")
-  "{if news.is_empty() { "Nothing is ready to send.\n" } else { news }}\n{report.status(state)}"
+  "{announce(published, state.book.covers.size)}\n{report.status(state)}"
+}
+
+fn announce(published: [Text], latest: Size) -> Text {
+  if not published.is_empty() {
+    return published
+      .map(name => "Issued {name}. Send the folder issued/{name} to the customer.\n")
+      .join("")
+  }
+
+  // The run that issued the latest bundle may have been stopped before it could say so.
+  reminder: Text = if latest > 0 { " The latest is issued/{transmittal.name(latest)}." } else { "" }
+  "Nothing is ready for a new bundle.{reminder}\n"
 }
 
 pub fn show_status(folder: Path, request: Request, edit warnings: List<Text>) -> Text {

@@ -123,7 +123,8 @@ test "a comment holds a revision back until it's answered, even if its sheet is 
   with_project(() => {
     first_round()
     first_cover = contents("p/issued/T-0001/cover.html")
-    expect on_day(6, "run p").stdout.starts_with("Nothing is ready")
+    expect on_day(6, "run p").stdout
+      .starts_with("Nothing is ready for a new bundle. The latest is issued/T-0001.\n")
 
     remove_file("p/reviews/1.csv")
     list_revision_b()
