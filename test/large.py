@@ -1,0 +1,54 @@
+#!/usr/bin/env python3
+"""Takes 2,000 documents through four rounds of review, with the built program."""
+import hashlib
+import os
+import subprocess
+import time
+from pathlib import Path
+
+NUMBERS = [f"DOC-{n:04}" for n in range(2000)]
+
+
+def submittals(day, *arguments):
+    started = time.monotonic()
+    command = [os.environ["PROGRAM"], *arguments, "--today", f"2021-03-{day:02}"]
+    output = subprocess.run(command, check=True, stdout=subprocess.PIPE, encoding="utf-8").stdout
+    print(f"{arguments[0]}: {time.monotonic() - started:.2f} s")
+    return output
+
+
+def write(name, heading, rows):
+    Path("p", name).write_text("\n".join([heading, *rows]))
+
+
+os.makedirs("p/reviews")
+write("project.csv", "project,supplier,customer", ["Large,Us,Them"])
+write("steps.csv", "step,start,document",
+      [f"Step {step},2021-06-01,{n}" for step in range(200) for n in NUMBERS[step % 40::40]])
+
+answers = []
+for revision in range(1, 5):
+    day = revision * 5
+    write("documents.csv", "document,title,revision,file",
+          [f"{n},Part,{revision},{n}.pdf" for n in NUMBERS])
+    write("answers.csv", "document,revision,comment_no,answer", answers)
+    for n in NUMBERS:
+        Path(f"p/{n}.pdf").write_text(f"{n} {revision}")
+    big = bytes([revision]) * 20_000_000
+    Path("p/DOC-0000.pdf").write_bytes(big)
+
+    assert submittals(day, "run", "p").startswith(f"Issued T-000{revision}.")
+    bundle = Path(f"p/issued/T-000{revision}")
+    assert len(os.listdir(bundle / "files")) == len(NUMBERS)
+    assert (bundle / "files/DOC-0000.pdf").read_bytes() == big
+    assert hashlib.sha256(big).hexdigest() in (bundle / "cover.html").read_text()
+
+    verdict = "approved" if revision == 4 else "rejected"
+    comments = [(n, comment) for n in NUMBERS for comment in range(5)]
+    write(f"reviews/{revision}.csv", "document,revision,returned,verdict,comment_no,comment",
+          [f"{n},{revision},{day + 3}.3.2021,{verdict},{comment},Why?" for n, comment in comments])
+    answers += [f"{n},{revision},{comment},Because" for n, comment in comments]
+
+assert submittals(30, "report", "p").count("released") == 200
+assert "12 by the customer, 6 by the supplier" in submittals(30, "history", "p", "DOC-1999")
+assert submittals(30, "cover", "p", "1") == Path("p/issued/T-0001/cover.html").read_text()
