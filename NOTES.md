@@ -14,3 +14,23 @@
 5. An issued cover sheet never changes, and its number is never used again.
 6. The customer is never sent the same revision twice.
 7. A run that is cut short issues a whole bundle or none.
+
+## Other rules
+- A day belongs to whoever holds the document when it ends. So the day of sending is the customer's, the day of return is the supplier's, and today isn't charged yet. A bundle counts as sent on the day of its run.
+- Today is the machine's local date. It can't be before anything in the ledger or in a review sheet, and a run can't be dated in the future.
+- Listing a new revision blocks the document's steps at once. So does changing or removing an approved revision's file.
+- Listing an earlier revision again doesn't bring back its approval, even if the later one was withdrawn.
+- Revisions have no order of their own: any name that hasn't been sent is new.
+- A revision is held if its file is missing, is empty, or is the same as an earlier revision's.
+- A comment is open until the customer approves a revision that went out with its answer. Until then, every cover sheet for that document repeats both.
+- A comment may arrive late, on any revision that has a verdict. It holds the next revision, but doesn't undo an approval.
+- Once a run has recorded a review sheet, removing the sheet changes nothing. A sheet that contradicts the record is a mistake.
+- `--reread` forgets the verdict and the comments of the last revision sent, and takes them from the sheets that are there. Earlier reviews are final.
+- Any mistake in any sheet stops the command before it changes anything, and all of the mistakes are listed.
+- reviews/ and answers.csv may be missing, and reviews/ may have subfolders. A file there that isn't .csv gets a warning, and hidden files and spreadsheets' lock files are passed over.
+- Warnings go to standard error, and leave the exit code at 0. A changed or missing cover sheet in issued/ is a warning, and is never overwritten.
+- Document numbers, revisions and comment numbers are read as capitals. Leading zeros don't matter in a revision or a comment number that's all digits, since spreadsheets drop them.
+- A document's file is inside the project's folder, and isn't another document's.
+- A document that's taken off the list stays in the report's days, which go on being counted.
+- Among documents with the same slack, the one that has waited longer is chased first, and then the one that blocks more steps. Those that block no step come last.
+- The blank review sheet has semicolons, for a spreadsheet that's set to Norwegian.

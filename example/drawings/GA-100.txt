@@ -1,0 +1,1 @@
+This stands in for GA-100, revision A.

@@ -1,0 +1,1 @@
+This stands in for MDS-110, revision A.

@@ -1,0 +1,1 @@
+This stands in for WPS-200, revision A.
