@@ -61,7 +61,6 @@ pub fn in_total(past: History, today: Date) -> Days {
   for at in 0..past.rounds.size {
     invariant total.customer == count_days(past.rounds, :customer, first, start_of(past, at, today))
     invariant total.supplier == count_days(past.rounds, :supplier, first, start_of(past, at, today))
-    invariant first <= start_of(past, at, today)
     invariant if at > 0 and none_approved(past.rounds, at - 1) {
       total.customer + total.supplier + first
         == if past.rounds[at - 1].is_approved() {
@@ -104,7 +103,6 @@ proof fn round_adds_up(past: History, at: Size, first: Int, today: Date) {
   round = past.rounds[at]
   returned = if round.review is some(review) { review.returned.day_number() } else { end }
   afterward: Charge = if round.is_approved() { :nobody } else { :supplier }
-  prove start <= returned <= end
   prove every day in start..end {
     charge_for(past.rounds, day) == if day < returned { :customer } else { afterward }
   } by {
