@@ -33,10 +33,16 @@ pub fn Document.unanswered(self, past: History) -> List<Comment> {
 // The open comments that have an answer, which travel with the next revision.
 pub fn Document.replies(self, past: History) -> List<Reply> {
   claim every comment in past.comments {
-    if past.is_open(comment) and @answers.has(comment.id) { history.has_reply(result, comment) }
+    if not history.is_settled(past, comment) and @answers.has(comment.id) {
+      history.replies_to(result, comment)
+    }
   }
 
-  claim every reply in result { @answers.get(reply.comment.id) == reply.answer }
+  claim every reply in result {
+    past.comments.has(reply.comment)
+      and not history.is_settled(past, reply.comment)
+      and @answers.get(reply.comment.id) == reply.answer
+  }
 
   past.open_comments()
     .filter_map(comment => Reply { comment, answer: try @answers.get(comment.id) })
@@ -57,7 +63,9 @@ pub spec fn is_eligible(document: Document, past: History) -> Bool {
     and not document.revision.is_empty()
     and not past.is_with_customer()
     and past.rounds.all(round => round.revision != document.revision and round.sha256 != sha256)
-    and past.comments.all(comment => document.answers.has(comment.id) or not past.is_open(comment))
+    and past.comments.all(
+      comment => document.answers.has(comment.id) or history.is_settled(past, comment)
+    )
 }
 
 pub fn Document.standing(self, past: History) -> Standing {

@@ -44,3 +44,18 @@ test "every open comment needs an answer, whatever the verdict was" {
   expect next.standing(past) == :ready("hash of B")
   expect next.replies(past).map(reply => reply.answer) == ["Changed", "Kept"]
 }
+
+test "an approved answer doesn't close a later revision's comment that has the same number" {
+  var past = reviewed_once(:rejected), next = listed_at("B")
+  past.record_comment(comment_on("A"))
+  next.answers[comment_on("A").id] = "Changed"
+  past.submit(history.Round { ..round_of("B", 7), replies: next.replies(past) })
+  past.record_review("B", review_of(:approved, 9))
+  past.submit(round_of("C", 10))
+  past.record_review("C", review_of(:rejected, 11))
+  past.record_comment(comment_on("C"))
+
+  next = Document { ..listed_at("D"), answers: next.answers }
+  expect past.open_comments() == [comment_on("C")]
+  expect next.standing(past) == :held(:unanswered_comments)
+}

@@ -66,20 +66,43 @@ pub fn without_leading_zeros(code: Str) -> Text {
   if code.to_u64() is some(number) { "{number}" } else { code }
 }
 
-// A comment stays open until the customer approves a revision that went out with its answer.
+// One of the replies is to this very comment, and not to another revision's with the same number.
+pub spec fn replies_to(replies: [Reply], comment: Comment) -> Bool {
+  any reply in replies {
+    reply.comment.id == comment.id and reply.comment.text == comment.text
+  }
+}
+
+// The customer has approved a revision that went out with the comment's answer.
+pub spec fn is_settled(past: History, comment: Comment) -> Bool {
+  any round in past.rounds {
+    round.review is some(review)
+      and review.verdict == :approved
+      and replies_to(round.replies, comment)
+  }
+}
+
 pub fn History.is_open(self, comment: Comment) -> Bool {
+  claim result == not is_settled(self, comment)
+
   not @rounds.any(round => round.is_approved() and has_reply(round.replies, comment))
 }
 
 pub fn History.open_comments(self) -> List<Comment> {
+  claim result == @comments.filter(comment => not is_settled(self, comment))
+
   @comments.filter(comment => @is_open(comment))
 }
 
-pub fn has_reply(replies: [Reply], comment: Comment) -> Bool {
+fn has_reply(replies: [Reply], comment: Comment) -> Bool {
+  claim result == replies_to(replies, comment)
+
   replies.any(reply => reply.comment == comment)
 }
 
 pub fn History.is_with_customer(self) -> Bool {
+  claim result == any round in @rounds { round.review is none }
+
   @rounds.last() is some(latest) and latest.review is none
 }
 

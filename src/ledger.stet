@@ -45,7 +45,7 @@ pub fn Ledger.forget_latest_review(edit self, number: Str) -> Bool {
 
 spec fn answers_every_comment(item: Item, past: History) -> Bool {
   every comment in past.comments {
-    if past.is_open(comment) { history.has_reply(item.replies, comment) }
+    history.is_settled(past, comment) or history.replies_to(item.replies, comment)
   }
 }
 
