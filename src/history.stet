@@ -136,18 +136,28 @@ fn History.find_round(self, revision: Str) -> Size {
   @rounds.find_where(round => round.revision == revision) else fail Mismatch.never_sent
 }
 
+// The revision had been sent by the day of the review, and has no other review.
+pub spec fn review_fits(past: History, revision: Str, review: Review) -> Bool {
+  any round in past.rounds {
+    round.revision == revision
+      and round.sent.day_number() <= review.returned.day_number()
+      and (round.review is none or round.review == review)
+  }
+}
+
+// The verdict has landed on the revision that it names, and nothing else has changed.
+pub spec fn gains_review(was: History, now: History, revision: Str, review: Review) -> Bool {
+  now.comments == was.comments
+    and now.rounds.size == was.rounds.size
+    and every at, round in was.rounds {
+      now.rounds[at] == if round.revision == revision { Round { ..round, review } } else { round }
+    }
+}
+
 // Recording the same review again changes nothing, so a sheet can be scanned on every run.
 pub fn History.record_review(edit self, revision: Str, review: Review) {
-  claim @comments == old @comments and @rounds.size == old @rounds.size
-
-  // A verdict lands on the revision that it names, and on no other.
-  claim every at, was in old @rounds {
-    if succeeds and was.revision == revision {
-      @rounds[at] == Round { ..was, review }
-    } else {
-      @rounds[at] == was
-    }
-  }
+  claim succeeds == review_fits(old self, revision, review)
+  claim if succeeds { gains_review(old self, self, revision, review) } else { self == old self }
 
   at = @find_round(revision)
   if @rounds[at].review is some(known) and known != review { fail Mismatch.other_review(known) }
@@ -156,19 +166,31 @@ pub fn History.record_review(edit self, revision: Str, review: Review) {
   @rounds[at].review = review
 }
 
+// The comment's revision has a verdict, and no other comment has its number.
+pub spec fn comment_fits(past: History, comment: Comment) -> Bool {
+  past.rounds.any(round => round.revision == comment.id.revision and round.review is not none)
+    and past.comments.all(known => known.id != comment.id or known.text == comment.text)
+}
+
+// The comment has been added unless it was there already, and nothing else has changed.
+pub spec fn gains_comment(was: History, now: History, comment: Comment) -> Bool {
+  now.rounds == was.rounds
+    and now.comments
+      == if was.comments.has(comment) { was.comments } else { was.comments + [comment] }
+}
+
 // A comment may come late, even after a newer revision has gone out.
 pub fn History.record_comment(edit self, comment: Comment) {
-  claim @rounds == old @rounds
-  claim every known in old @comments { @comments.has(known) }
-  claim if succeeds { @comments.has(comment) }
+  claim succeeds == comment_fits(old self, comment)
+  claim if succeeds { gains_comment(old self, self, comment) } else { self == old self }
 
   if @rounds[@find_round(comment.id.revision)].review is none { fail Mismatch.no_verdict }
-  if @comments.first_where(each => each.id == comment.id) is some(known) {
-    if known.text != comment.text { fail Mismatch.other_text(known.text) }
-    return
+  if @comments.first_where(each => each.id == comment.id and each.text != comment.text)
+      is some(known) {
+    fail Mismatch.other_text(known.text)
   }
 
-  @comments.push(comment)
+  @comments.push_unique(comment)
 }
 
 // Lets a mistyped review be entered again. Only the latest revision's can be, since a cover sheet

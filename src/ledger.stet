@@ -19,7 +19,22 @@ pub spec fn keeps_covers(was: Ledger, now: Ledger) -> Bool {
 
 pub fn Ledger.new() -> Ledger { Ledger { histories: Map(), covers: [] } }
 
-pub fn Ledger.history_of(self, number: Str) -> History { @histories.get(number) else History.new() }
+pub fn Ledger.history_of(self, number: Str) -> History {
+  claim if @histories.get(number) is some(past) {
+    result == past
+  } else {
+    result.rounds.is_empty() and result.comments.is_empty()
+  }
+
+  @histories.get(number) else History.new()
+}
+
+// The two ledgers agree on every document but this one.
+pub spec fn keeps_others(was: Ledger, now: Ledger, number: Str) -> Bool {
+  every other: Text {
+    other == number or now.histories.get(other) == was.histories.get(other)
+  }
+}
 
 // The date of the latest submission or return.
 pub fn Ledger.last_date(self) -> Date? {
@@ -27,11 +42,33 @@ pub fn Ledger.last_date(self) -> Date? {
 }
 
 pub fn Ledger.record_review(edit self, number: Str, revision: Str, review: Review) {
+  spec was = (old self).history_of(number)
+
+  // A review that fits is entered under the document that it names, and under no other.
+  claim keeps_others(old self, self, number)
+  claim succeeds == history.review_fits(was, revision, review)
+  claim if succeeds {
+    history.gains_review(was, @history_of(number), revision, review)
+  } else {
+    self == old self
+  }
+
   edit past = @histories.get(number) else fail history.Mismatch.never_sent
   past.record_review(revision, review)
 }
 
 pub fn Ledger.record_comment(edit self, number: Str, comment: Comment) {
+  spec was = (old self).history_of(number)
+
+  // A comment that fits is entered under the document that it names, and under no other.
+  claim keeps_others(old self, self, number)
+  claim succeeds == history.comment_fits(was, comment)
+  claim if succeeds {
+    history.gains_comment(was, @history_of(number), comment)
+  } else {
+    self == old self
+  }
+
   edit past = @histories.get(number) else fail history.Mismatch.never_sent
   past.record_comment(comment)
 }

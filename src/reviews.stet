@@ -37,6 +37,21 @@ pub fn record(sheets: [Sheet], today: Date, edit book: Ledger, edit problems: Li
 }
 
 fn record_verdict(row: Row, today: Date, edit book: Ledger) {
+  // What's entered is the row's verdict and date, under the row's document and revision.
+  claim if succeeds {
+    spec named = row.code("document")
+    Verdict.from_name(row.text("verdict").lower_ascii()) is some(verdict)
+      and ledger.keeps_others(old book, book, named)
+      and history.gains_review(
+        (old book).history_of(named),
+        book.history_of(named),
+        revision_in(row, old book),
+        Review { returned: row.date("returned"), verdict },
+      )
+  } else {
+    book == old book
+  }
+
   verdict = Verdict.from_name(row.required("verdict").lower_ascii())
     else fail Invalid { message: "verdict has to be approved, rejected or withdrawn" }
   returned = row.date("returned")
@@ -52,6 +67,18 @@ fn record_verdict(row: Row, today: Date, edit book: Ledger) {
 }
 
 fn record_comment(row: Row, edit book: Ledger) {
+  // What's entered is the row's comment, under the row's document.
+  claim if succeeds {
+    spec named = row.code("document")
+    ledger.keeps_others(old book, book, named)
+      and history.gains_comment((old book).history_of(named), book.history_of(named), Comment {
+        id: comment_id_in(row, old book),
+        text: row.text("comment"),
+      })
+  } else {
+    book == old book
+  }
+
   number = row.code("document")
   comment = Comment { id: comment_id_in(row, book), text: row.required("comment") }
   book.record_comment(number, comment) catch mismatch {
