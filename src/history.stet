@@ -193,9 +193,18 @@ pub fn History.record_comment(edit self, comment: Comment) {
   @comments.push_unique(comment)
 }
 
+// The latest revision's verdict and comments have gone, and nothing else has changed.
+pub spec fn loses_latest_review(was: History, now: History) -> Bool {
+  latest = was.rounds.last() else return now == was
+  now.rounds == was.rounds[..was.rounds.size - 1] + [Round { ..latest, review: none }]
+    and now.comments == was.comments.filter(comment => comment.id.revision != latest.revision)
+}
+
 // Lets a mistyped review be entered again. Only the latest revision's can be, since a cover sheet
 // has been issued on the strength of each earlier one.
 pub fn History.forget_latest_review(edit self) {
+  claim loses_latest_review(old self, self)
+
   if @rounds.is_empty() { return }
   edit latest = @rounds[@rounds.size - 1]
   latest.review = none

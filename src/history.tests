@@ -46,3 +46,23 @@ test "only the approval of its answer closes a comment" {
   expect past.is_open(comment_on("A")) == (verdict != :approved)
   expect past.is_open(late)
 }
+
+test "forgetting a review keeps the earlier ones, and reopens the comments that it closed" {
+  var past = reviewed_once(:rejected)
+  past.record_comment(comment_on("A"))
+  past.submit(Round {
+    ..round_of("B", 7),
+    replies: [Reply { comment: comment_on("A"), answer: "Done" }],
+  })
+
+  unreviewed = copy past
+  past.record_review("B", review_of(:approved, 9))
+  past.record_comment(comment_on("B"))
+  expect past.open_comments() == [comment_on("B")]
+
+  // A second time doesn't reach any further back.
+  for _ in 0..2 {
+    past.forget_latest_review()
+    expect past == unreviewed and past.open_comments() == [comment_on("A")]
+  }
+}

@@ -75,6 +75,19 @@ pub fn Ledger.record_comment(edit self, number: Str, comment: Comment) {
 
 // Returns false if the document has never been sent.
 pub fn Ledger.forget_latest_review(edit self, number: Str) -> Bool {
+  spec was = (old self).history_of(number)
+
+  claim result == (old @histories).has(number)
+  claim keeps_others(old self, self, number)
+  claim history.loses_latest_review(was, @history_of(number))
+
+  // Forgetting can't by itself release a step, or let a revision past the comments that have gone.
+  claim every listed: Document {
+    was.rounds.is_empty()
+      or not (document.has_approval(listed, @history_of(number))
+        or document.is_eligible(listed, @history_of(number)))
+  }
+
   edit past = @histories.get(number) else return false
   past.forget_latest_review()
   true
