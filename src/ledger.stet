@@ -99,12 +99,38 @@ spec fn answers_every_comment(item: Item, past: History) -> Bool {
   }
 }
 
+// The item is the listed revision with its file, and carries the supplier's own answers.
+spec fn describes(item: Item, listed: Document) -> Bool {
+  item.document == listed.number
+    and item.title == listed.title
+    and item.revision == listed.revision
+    and item.file == listed.file
+    and listed.content == :present(item.sha256)
+    and item.review_days == listed.review_days
+    and item.replies.all(reply => listed.answers.get(reply.comment.id) == reply.answer)
+}
+
+// The item has been added to its document's history as the latest revision, with no review yet.
+spec fn is_entered(was: Ledger, now: Ledger, issued: Transmittal, item: Item) -> Bool {
+  before = was.history_of(item.document)
+  round = Round {
+    revision: item.revision,
+    sha256: item.sha256,
+    transmittal: issued.number,
+    sent: issued.date,
+    replies: item.replies,
+    review: none,
+  }
+
+  now.histories.get(item.document) is some(past)
+    and past.rounds == before.rounds + [round]
+    and past.comments == before.comments
+}
+
 fn item_for(listed: Document, past: History) -> Item? {
   claim (result is not none) == document.is_eligible(listed, past)
   claim if result is some(item) {
-    item.document == listed.number
-      and item.revision == listed.revision
-      and answers_every_comment(item, past)
+    describes(item, listed) and answers_every_comment(item, past)
   }
 
   :ready(sha256) = listed.standing(past) else return none
@@ -134,6 +160,16 @@ pub fn Ledger.issue(
     }
   }
 
+  // Only eligible revisions are bundled, as they're listed.
+  claim if result is some(issued) {
+    every item in issued.items {
+      any listed in documents {
+        describes(item, listed)
+          and document.is_eligible(listed, (old self).history_of(listed.number))
+      }
+    }
+  }
+
   // No eligible revision is left behind.
   claim every listed in documents {
     if document.is_eligible(listed, (old self).history_of(listed.number)) {
@@ -143,6 +179,27 @@ pub fn Ledger.issue(
         )
     }
   }
+
+  // The customer has seen neither the revision nor the file before.
+  claim if result is some(issued) {
+    every item in issued.items {
+      (old self).history_of(item.document).rounds
+        .all(round => round.revision != item.revision and round.sha256 != item.sha256)
+    }
+  }
+
+  // Each revision is entered under its own document as sent today, and the others are left alone.
+  claim if result is some(issued) {
+    issued.date == today
+      and issued.items.all(item => is_entered(old self, self, issued, item))
+      and every number: Text {
+        issued.items.any(item => item.document == number)
+          or @histories.get(number) == (old @histories).get(number)
+      }
+  }
+
+  // The cover sheet that's kept is this bundle's.
+  claim if result is some(issued) { @covers.last() == issued.cover_sheet(contract) }
 
   // The numbers have no gaps and no repeats.
   claim if result is some(issued) {
@@ -155,7 +212,13 @@ pub fn Ledger.issue(
   if items.is_empty() { return none }
 
   issued = Transmittal { number: @covers.size + 1, date: today, items }
-  for item in issued.items {
+  for at, item in issued.items {
+    invariant issued.items[..at].all(done => is_entered(old self, self, issued, done))
+    invariant every number: Text {
+      issued.items[..at].any(done => done.document == number)
+        or @histories.get(number) == (old @histories).get(number)
+    }
+
     // allow(slow-guard): a document has few revisions and comments
     @histories.get_or_insert(item.document, History.new()).submit(Round {
       revision: item.revision,
