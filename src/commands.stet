@@ -13,6 +13,12 @@ import ./transmittal
 pub data Request { today: Date, reread: List<Text> }
 
 pub fn run(folder: Path, request: Request, edit warnings: List<Text>) -> Text {
+  // Nothing is forgotten, except the latest review of a document that the user has named.
+  claim before archive.save(_, now) {
+    last archive.load returned was
+      and ledger.remembers_all_but(was, now, request.reread.map(name => sheet.to_code(name)))
+  }
+
   // A bundle never appears before the ledger remembers it.
   claim before archive.publish(_, book) { archive.save(book: book) returned _ }
 
@@ -77,6 +83,9 @@ fn read_project(
   edit warnings: List<Text>,
 ) -> Project {
   claim if succeeds { result.book.covers == old book.covers }
+  claim if succeeds {
+    ledger.remembers_all_but(old book, result.book, request.reread.map(name => sheet.to_code(name)))
+  }
 
   for number in request.reread {
     if not book.forget_latest_review(sheet.to_code(number)) { fail never_sent(number) }

@@ -48,6 +48,17 @@ pub type History {
 
 pub History is Json
 
+// All that was recorded is still there, except perhaps the verdict and the comments of `forgotten`.
+pub spec fn remembers(was: History, now: History, forgotten: Text?) -> Bool {
+  was.rounds.size <= now.rounds.size
+    and (every at, round in was.rounds {
+      is_final = round.review is not none and forgotten != round.revision
+      round
+        == if is_final { now.rounds[at] } else { Round { ..now.rounds[at], review: round.review } }
+    })
+    and was.comments.all(comment => now.comments.has(comment) or forgotten == comment.id.revision)
+}
+
 pub fn History.new() -> History { History {} }
 
 pub fn History.has_sent(self, revision: Str) -> Bool {

@@ -10,11 +10,27 @@ import ./transmittal { Contract, Item, Transmittal }
 pub type Ledger { pub readonly histories: Map<Text, History>, pub readonly covers: List<Text> }
   // An issued cover sheet never changes, and keeps its number.
   claim every method { keeps_covers(old self, self) }
+  claim every method except [forget_latest_review] { remembers_all(old self, self) }
 
 pub Ledger is Json { is_saved = true }
 
 pub spec fn keeps_covers(was: Ledger, now: Ledger) -> Bool {
   was.covers.size <= now.covers.size and every at, cover in was.covers { now.covers[at] == cover }
+}
+
+// No submission, verdict or comment has changed or gone.
+pub spec fn remembers_all(was: Ledger, now: Ledger) -> Bool {
+  every number, past in was.histories {
+    now.histories.get(number) is some(later) and history.remembers(past, later, none)
+  }
+}
+
+// The same, except for the latest review of each document in `reread`.
+pub spec fn remembers_all_but(was: Ledger, now: Ledger, reread: [Text]) -> Bool {
+  every number, past in was.histories {
+    forgotten = if reread.has(number) { past.rounds.last()?.revision } else { none }
+    now.histories.get(number) is some(later) and history.remembers(past, later, forgotten)
+  }
 }
 
 pub fn Ledger.new() -> Ledger { Ledger { histories: Map(), covers: [] } }

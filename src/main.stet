@@ -15,6 +15,11 @@ claim before archive.save(_, now) {
   last archive.load returned was and ledger.keeps_covers(was, now)
 }
 
+// Nor one that has lost or changed a submission, or the review of any revision but the latest.
+claim before archive.save(_, now) {
+  last archive.load returned was and ledger.remembers_all_but(was, now, was.histories.keys())
+}
+
 claim never uses files except [files.read, io.lock, archive.stage, archive.save, archive.publish]
 
 // Tracks the documents that a customer has to approve, and bundles the next submission.

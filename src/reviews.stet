@@ -23,15 +23,20 @@ pub fn blank_sheet(issued: Transmittal) -> Text {
 // rows and of the sheets doesn't matter.
 pub fn record(sheets: [Sheet], today: Date, edit book: Ledger, edit problems: List<Text>) {
   claim book.covers == old book.covers
+  claim ledger.remembers_all(old book, book)
 
   var rows = List<Row>()
   for returned in sheets { rows.append(returned.rows(columns, edit problems)) }
 
   each_row(rows, edit problems, row => {
+    invariant ledger.remembers_all(old book, book)
+
     if row.has("verdict") or row.has("returned") { record_verdict(row, today, edit book) }
   })
 
   each_row(rows, edit problems, row => {
+    invariant ledger.remembers_all(old book, book)
+
     if row.has("comment") or row.has("comment_no") { record_comment(row, edit book) }
   })
 }
@@ -51,6 +56,8 @@ fn record_verdict(row: Row, today: Date, edit book: Ledger) {
   } else {
     book == old book
   }
+
+  claim ledger.remembers_all(old book, book)
 
   verdict = Verdict.from_name(row.required("verdict").lower_ascii())
     else fail Invalid { message: "verdict has to be approved, rejected or withdrawn" }
@@ -78,6 +85,8 @@ fn record_comment(row: Row, edit book: Ledger) {
   } else {
     book == old book
   }
+
+  claim ledger.remembers_all(old book, book)
 
   number = row.code("document")
   comment = Comment { id: comment_id_in(row, book), text: row.required("comment") }

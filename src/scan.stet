@@ -22,6 +22,7 @@ pub fn read_project(
   edit warnings: List<Text>,
 ) -> Project {
   claim if succeeds { result.book.covers == old book.covers }
+  claim if succeeds { ledger.remembers_all(old book, result.book) }
 
   if book.last_date() is some(last) and today < last {
     fail Refused { problems: ["today can't be {today}, since the ledger goes up to {last}"] }
