@@ -19,6 +19,21 @@ pub fn run(folder: Path, request: Request, edit warnings: List<Text>) -> Text {
       and ledger.remembers_all_but(was, now, request.reread.map(name => sheet.to_code(name)))
   }
 
+  // The ledger gains a cover sheet only once its bundle has been staged with that same sheet.
+  claim before archive.save(_, now) {
+    last archive.load returned was
+      and if now.covers.size != was.covers.size {
+        last archive.stage(_, issued, cover) returned _
+          and issued.number == now.covers.size
+          and now.covers == was.covers + [cover]
+      }
+  }
+
+  // What's staged is the bundle that the ledger has entered.
+  claim before archive.stage(_, staged, _) {
+    last Ledger.issue returned some(issued) and issued == staged
+  }
+
   // A bundle never appears before the ledger remembers it.
   claim before archive.publish(_, book) { archive.save(book: book) returned _ }
 

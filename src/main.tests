@@ -201,7 +201,9 @@ test "an edited cover sheet is noticed, and the original can be printed" with sc
       write_file(path, original.replace("03-01", "02-01"))
     }
 
+    edited = read_file(path)
     expect on_day(2, each("run p", "report p")).stderr.contains("cover.html was changed or removed")
+    expect read_file(path) == edited
     for name in ["1", "T-0001"] {
       expect run_command("cover p {name}") == CommandResult { stdout: original }
     }
