@@ -1,4 +1,5 @@
-import ./samples { comment_on, day, ledger_after_sending, review_of }
+import ./lists
+import ./samples { comment_on, contract, day, ledger_after_sending, listed_at, review_of, sheet_of }
 
 // Reads each line as a sheet of its own on 9 March, and returns the problems.
 fn scan(edit book: Ledger, lines: [Str]) -> List<Text> {
@@ -51,4 +52,52 @@ test "each mistake in a review sheet is named" {
     == "GA-1 revision A is already recorded as rejected on 2021-03-05 {advice}"
   expect problems_of(["GA-1,A,2021-03-05,rejected,1,Too thin", "GA-1,A,,,1,Too long"])
     == "GA-1 revision A already has another comment with this number: Too thin {advice}"
+}
+
+test "the blank sheet asks about each revision that was sent" {
+  var book = Ledger.new()
+  issued = book.issue(contract, [listed_at("C"), listed_at("02", "=WP-1")], day(2))
+    else panic("both are ready")
+  expect blank_sheet(issued).starts_with("\u{feff}")
+  expect csv.rows(blank_sheet(issued), ';') == [
+    ["document", "revision", "returned", "verdict", "comment_no", "comment"],
+    ["GA-1", "C", "", "", "", ""],
+    ["'=WP-1", "'02", "", "", "", ""],
+  ]
+}
+
+// Lists a document and sends it, and expects the customer to be able to approve it just by filling
+// in the blank sheet.
+fn expect_round_trip(number: Str, revision: Str) {
+  var book = Ledger.new(), problems = List<Text>(), list = csv.Writer.for_programs(',')
+  list.write_row(["document", "title", "revision", "file"])
+  list.write_row([number, "Valve", revision, "ga.pdf"])
+  var documents = lists.read_documents(sheet_of(list.take_text()), book, edit problems).values()
+  for edit listed in documents { listed.content = :present("hash") }
+
+  issued = book.issue(contract, documents, day(2)) else {
+    expect problems == ["x.csv, row 2: document is blank"] or documents[0].revision == ""
+    return
+  }
+
+  filled = csv.with_changes(blank_sheet(issued), csv.Writer.for_programs(';'), [
+    :set(2, 2, "5.3.2021"),
+    :set(2, 3, "approved"),
+  ])
+
+  record([sheet_of(filled)], day(9), edit book, edit problems)
+  expect problems == []
+  expect documents[0].standing(book.history_of(documents[0].number)) == :approved
+}
+
+test "a filled-in blank sheet approves what was sent" (number: Text, revision: Text) {
+  expect_round_trip(number, revision)
+}
+
+test "the blank sheet keeps names that a spreadsheet would change, or that have odd capitals" {
+  for name in ["-", "007", "1E5", "'A", "''A", "'=A", "''=A", "''01", "' 1", "a;\"b"] {
+    expect_round_trip(name, name)
+  }
+
+  for name in ["ß", "ı", "İ", "ǰ", "ΐ", "ᾳ", "ı\u{307}"] { expect_round_trip(name, name) }
 }
