@@ -68,13 +68,22 @@ pub fn History.has_sent(self, revision: Str) -> Bool {
 // A spreadsheet turns 01 into 1, which mustn't pass for a new revision. So this returns the
 // spelling that the revision was sent with, if it has been sent.
 pub fn History.spelling_of(self, revision: Str) -> Text {
+  claim without_leading_zeros(result) == without_leading_zeros(revision)
+  claim @has_sent(result) or result == revision
+  claim every round in @rounds {
+    if without_leading_zeros(round.revision) == without_leading_zeros(revision) {
+      @has_sent(result)
+    }
+  }
+
   plain = without_leading_zeros(revision)
   @rounds.first_where(round => without_leading_zeros(round.revision) == plain)?.revision
     else revision
 }
 
 pub fn without_leading_zeros(code: Str) -> Text {
-  if code.to_u64() is some(number) { "{number}" } else { code }
+  if code.is_empty() or not code.bytes.all(byte => byte.is_digit()) { return code }
+  code[min(code.skip(0, "0"), code.size - 1)..]
 }
 
 // One of the replies is to this very comment, and not to another revision's with the same number.

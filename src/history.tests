@@ -66,3 +66,15 @@ test "forgetting a review keeps the earlier ones, and reopens the comments that 
     expect past == unreviewed and past.open_comments() == [comment_on("A")]
   }
 }
+
+test "leading zeros don't make a new revision, however many digits it has" {
+  digits = each("0", "1", "100", "20270107120000000000001")
+  var past = History.new()
+  past.submit(round_of("0{digits}", 1))
+  for zeros in ["", "0", "00"] { expect past.spelling_of("{zeros}{digits}") == "0{digits}" }
+  for other in ["", "{digits}5", "0{digits}A", "0.{digits}"] {
+    expect past.spelling_of(other) == other
+  }
+}
+
+expect without_leading_zeros("0A") == "0A" and without_leading_zeros("000") == "0"
