@@ -2,7 +2,7 @@
 // add nothing to `problems`.
 import unicode
 import ./document { Document }
-import ./history { Answer }
+import ./history { Answer, without_leading_zeros }
 import ./ledger { Ledger }
 import ./project { Step }
 import ./reviews
@@ -34,9 +34,15 @@ pub fn read_documents(
 ) -> Map<Text, Document> {
   var documents = Map<Text, Document>(), files = Set<Text>()
   rows = source.rows(["document", "title", "revision", "file"], edit problems)
+  unlisted = unlisted_by_plain_number(rows, book)
   each_row(rows, edit problems, row => {
     listed = document_in(row, book)
     if documents.has(listed.number) { fail Invalid { message: "{listed.number} is listed twice" } }
+    if not book.histories.has(listed.number)
+        and unlisted.get(without_leading_zeros(listed.number)) is some(sent) {
+      fail Invalid { message: "{listed.number} was sent as {sent}, so list it as {sent}" }
+    }
+
     if row.has("file") and not files.add(listed.file) {
       fail Invalid { message: "{listed.file} is already another document's file" }
     }
@@ -45,6 +51,14 @@ pub fn read_documents(
   })
 
   documents
+}
+
+// The documents that have been sent and aren't on the list. A spreadsheet turns 0100 into 100, and
+// if that passed for a new document, it would go out again without the answers to its comments.
+fn unlisted_by_plain_number(rows: [Row], book: Ledger) -> Map<Text, Text> {
+  listed = Set.of(rows.map(row => sheet.to_code(row.text("document"))))
+  unlisted = book.histories.keys().filter(number => not listed.has(number))
+  Map.of(unlisted, number => (without_leading_zeros(number), copy number))
 }
 
 fn document_in(row: Row, book: Ledger) -> Document {

@@ -1,4 +1,4 @@
-import ./samples { comment_on, contract, ledger_after_sending, listed_at, review_of, sheet_of }
+import ./samples { comment_on, contract, day, ledger_after_sending, listed_at, review_of, sheet_of }
 
 test "the project's sheet has one row" {
   var problems = List<Text>()
@@ -9,10 +9,10 @@ test "the project's sheet has one row" {
 }
 
 // Returns the problems, or else the documents.
-fn documents_in(rows: Str) -> Text {
+fn documents_in(rows: Str, book: Ledger = ledger_after_sending("01")) -> Text {
   var problems = List<Text>()
   source = sheet_of("document,title,revision,file,review_days\n{rows}")
-  documents = read_documents(source, ledger_after_sending("01"), edit problems)
+  documents = read_documents(source, book, edit problems)
   if not problems.is_empty() { return problems.join("\n") }
   documents.map((number, it) => "{number}|{it.revision}|{it.file}|{it.review_days}").join(" ")
 }
@@ -30,6 +30,19 @@ test "each mistake in the document list is named" {
     == "x.csv, row 2: file has to be inside the project's folder, as drawings/ga.pdf is"
   expect documents_in("GA-1,Valve,A,a,{each("-1", "65536", "two")}")
     == "x.csv, row 2: review_days has to be a whole number from 0 to 65535"
+}
+
+test "a document whose number has lost its leading zeros isn't taken for a new one" {
+  var book = Ledger.new()
+  _ = book.issue(contract, [listed_at("A", "0100")], day(1))
+  expect documents_in("100,Valve,A,a,", book)
+    == "x.csv, row 2: 100 was sent as 0100, so list it as 0100"
+  expect documents_in("'0100,Valve,A,a,", book) == "0100|A|a|14"
+
+  // With both on the list, they're two documents, and stay so when one is taken off.
+  expect documents_in("100,Stem,A,b,\n0100,Valve,A,a,", book) == "100|A|b|14 0100|A|a|14"
+  _ = book.issue(contract, [listed_at("A", "100")], day(1))
+  expect documents_in("100,Stem,A,b,", book) == "100|A|b|14"
 }
 
 // Returns the problems, or else the answers.
