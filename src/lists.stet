@@ -32,6 +32,8 @@ pub fn read_documents(
   book: Ledger,
   edit problems: List<Text>,
 ) -> Map<Text, Document> {
+  claim project.is_by_number(result)
+
   var documents = Map<Text, Document>(), files = Set<Text>()
   rows = source.rows(["document", "title", "revision", "file"], edit problems)
   unlisted = unlisted_by_plain_number(rows, book)
@@ -95,6 +97,8 @@ pub fn read_answers(
   edit documents: Map<Text, Document>,
   edit problems: List<Text>,
 ) {
+  claim if project.is_by_number(old documents) { project.is_by_number(documents) }
+
   rows = source.rows(["document", "revision", "comment_no", "answer"], edit problems)
   each_row(rows, edit problems, row => {
     number = row.code("document")

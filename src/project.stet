@@ -16,6 +16,11 @@ pub data Project {
   book: Ledger,
 }
 
+// Each document is filed under its own number, so a step can't be released by another's approval.
+pub spec fn is_by_number(documents: Map<Text, Document>) -> Bool {
+  every number, listed in documents { listed.number == number }
+}
+
 pub fn Project.standing(self, listed: Document) -> Standing {
   listed.standing(@book.history_of(listed.number))
 }
@@ -48,7 +53,31 @@ fn Chase.rank(self) -> (Bool, Int, Int, Int) {
   (@slack is none, @slack else 0, -(@waited else 0), -@blocks.size)
 }
 
+// The least slack comes first, and a document that blocks no step comes last. A tie goes to the
+// longer wait, and then to the document that blocks more steps.
+spec fn is_as_urgent(first: Chase, second: Chase) -> Bool {
+  if first.slack != second.slack {
+    return first.slack is some(days) and (second.slack is none or days < (second.slack else days))
+  }
+
+  (first_wait, second_wait) = (first.waited else 0, second.waited else 0)
+  first_wait > second_wait
+    or (first_wait == second_wait and first.blocks.size >= second.blocks.size)
+}
+
 pub fn Project.chase_list(self) -> List<Chase> {
+  // Every document that lacks approval is chased, and no other.
+  claim every _, listed in @documents {
+    document.has_approval(listed, @book.history_of(listed.number))
+      or result.any(chase => chase.listed.number == listed.number)
+  }
+
+  claim every chase in result {
+    not document.has_approval(chase.listed, @book.history_of(chase.listed.number))
+  }
+
+  claim every at in 1..result.size { is_as_urgent(result[at - 1], result[at]) }
+
   steps = @steps.sorted_by(step => step.start)
   var steps_by_need = Map<Text, List<Size>>()
   for at, step in steps {

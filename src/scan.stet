@@ -23,6 +23,7 @@ pub fn read_project(
 ) -> Project {
   claim if succeeds { result.book.covers == old book.covers }
   claim if succeeds { ledger.remembers_all(old book, result.book) }
+  claim if succeeds { project.is_by_number(result.documents) }
 
   if book.last_date() is some(last) and today < last {
     fail Refused { problems: ["today can't be {today}, since the ledger goes up to {last}"] }
