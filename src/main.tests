@@ -3,7 +3,7 @@ import server/scenarios {
   CommandResult, check_all_or_nothing, check_concurrent, read_file, remove_file, run_command,
   write_file,
 }
-import ./model
+import ./story
 
 const list_headings = "document,title,revision,file\n"
 const review_headings = "document,revision,returned,verdict,comment_no,comment\n"
@@ -283,5 +283,5 @@ test "a document's history accounts for every day" with scenarios {
 
 test "the program agrees with a day-by-day model" (seed: u32) with scenarios {
   set_time_limit(300s)
-  with_project(() => model.compare_story(seed))
+  with_project(() => story.compare_story(seed))
 }

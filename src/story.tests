@@ -1,0 +1,251 @@
+// Makes up a project's story, and checks each command in it against the model.
+import random { Rng }
+import server/scenarios { read_file, remove_file, run_command, write_file }
+import ./model { Decision, Drawing, Label, Outcome, Paper }
+import ./samples { day }
+
+// The ordinary events are the likeliest, so that each drawing gets through several revisions.
+table Event        | weight: Int {
+  night            | 8
+  revise           | 6
+  rename_revision  | 1
+  list_earlier     | 1
+  edit_file        | 1
+  restore_file     | 1
+  lose_file        | 1
+  decide           | 7
+  contradict       | 1
+  comment          | 4
+  comment_on_older | 2
+  answer           | 5
+  remove_answer    | 1
+  remove_sheet     | 3
+  reread           | 1
+  report           | 1
+  run              | 8
+}
+
+type Story { drawings: List<Drawing>, rng: Rng, covers: List<Text> = [], serial: Int = 1 }
+
+// Each event has its own `serial`, for the names of sheets and revisions and for what files hold.
+fn Story.play(edit self, event: Event, at: Int) {
+  @serial += 1
+  edit drawing = @drawings[at]
+  match event {
+    :night => for edit each in @drawings { each.pass_night() }
+    :revise => {
+      drawing.listed = @serial
+      drawing.file = "drawn at {@serial}"
+    }
+    :rename_revision => drawing.listed = @serial
+    :list_earlier => if @rng.choice(drawing.trips) is some(trip) {
+      drawing.listed = trip.revision
+      if @rng.below(3) > 0 { drawing.file = trip.file }
+    }
+    :edit_file => drawing.file = "edited at {@serial}"
+    :restore_file => if @rng.choice(drawing.trips) is some(trip) { drawing.file = trip.file }
+    :lose_file => drawing.file = if @rng.below(2) == 0 { none } else { "" }
+    :decide => if not has_verdict(drawing) { @decide(at, drawing.trips.size - 1) }
+    :contradict => @decide(at, @rng.below(drawing.trips.size))
+    :comment => if has_verdict(drawing) { @comment(at, drawing.trips.size - 1) }
+    :comment_on_older => if drawing.trips.size > 1 {
+      @comment(at, @rng.below(drawing.trips.size - 1))
+    }
+    :answer => for label in drawing.open_comments() {
+      if @rng.below(4) > 0 { drawing.answers[label] = "Because of {@serial}" }
+    }
+    :remove_answer => if @rng.choice(drawing.answers.keys()) is some(label) {
+      _ = drawing.answers.swap_remove(label)
+    }
+    :remove_sheet => if @rng.choice(drawing.papers.keys()) is some(path) {
+      discard(edit drawing, path)
+    }
+    :reread => @correct_and_reread(at)
+    :report => @compare("report")
+    :run => @compare("run")
+  }
+}
+
+// Whether the latest revision has a verdict, in the ledger or in a sheet.
+fn has_verdict(drawing: Drawing) -> Bool {
+  var informed = copy drawing
+  _ = informed.read_papers()
+  informed.holder() != :customer
+}
+
+// The sheet may arrive some days after the date on it.
+fn Story.decide(edit self, at: Int, trip_at: Int) {
+  trip = copy @drawings[at].trips[trip_at]
+  returned = max(@drawings[at].today() - @rng.below(3), trip.sent)
+  outcome = [Outcome.approved, :approved, :rejected, :rejected, :withdrawn][@rng.below(5)]
+  @receive(at, :verdict(trip.revision, Decision { outcome, returned }))
+}
+
+// Every revision's comments have the same few numbers, and mostly the same words.
+fn Story.comment(edit self, at: Int, trip_at: Int) {
+  label = Label { revision: @drawings[at].trips[trip_at].revision, number: 1 + @rng.below(2) }
+  @receive(at, :comment(label, if @rng.below(8) == 0 { "How?" } else { "Why?" }))
+}
+
+fn Story.receive(edit self, at: Int, take paper: Paper) {
+  cells = match paper {
+    :verdict(revision, decision) => "{revision},{day(decision.returned)},{decision.outcome.name},,"
+    :comment(label, text) => "{label.revision},,,{label.number},{text}"
+  }
+
+  path = "reviews/{@serial.zero_pad(4)}.csv"
+  write_file(
+    "p/{path}",
+    "document,revision,returned,verdict,comment_no,comment\n{@drawings[at].name},{cells}",
+  )
+  @drawings[at].papers[path] = paper
+}
+
+fn discard(edit drawing: Drawing, path: Str) {
+  remove_file("p/{path}")
+  drawing.papers.retain((each, _) => each != path)
+}
+
+fn Story.correct_and_reread(edit self, at: Int) {
+  for path in @drawings[at].papers.keys() {
+    if @rng.below(3) > 0 { discard(edit @drawings[at], path) }
+  }
+
+  if @rng.below(3) > 0 { @decide(at, @drawings[at].trips.size - 1) }
+  @compare(if @rng.below(4) == 0 { "report" } else { "run" }, reread: at)
+}
+
+fn Story.write_folder(self) {
+  var list = "document,title,revision,file\n"
+  var answers = "document,revision,comment_no,answer\n"
+  for drawing in @drawings {
+    list.add("{drawing.name},Part,{drawing.listed},{drawing.name}.pdf\n")
+    for label, answer in drawing.answers {
+      answers.add("{drawing.name},{label.revision},{label.number},{answer}\n")
+    }
+
+    write_file("p/{drawing.name}.pdf", drawing.file else "")
+    if drawing.file is none { remove_file("p/{drawing.name}.pdf") }
+  }
+
+  write_file("p/documents.csv", list)
+  write_file("p/answers.csv", answers)
+}
+
+// Runs `run` or `report`. If the sheets have mistakes, it has to name them all and change nothing,
+// and then they're mended and it's run again.
+fn Story.compare(edit self, verb: Str, reread: Int? = none) {
+  flag: Text = reread.map(at => " --reread {@drawings[at].name}") else ""
+  command = "{verb} p --today {day(@drawings[0].today())}{flag}"
+  ledger = read_file("p/ledger.json")
+  @write_folder()
+
+  var informed = copy @drawings
+  if reread is some(at) { informed[at].forget_latest_review() }
+  var wrong = List<Text>()
+  for edit drawing in informed {
+    wrong.append(drawing.read_papers())
+    for label, _ in drawing.answers {
+      if not drawing.comments.has(label) { wrong.push("answers.csv") }
+    }
+  }
+
+  if not wrong.is_empty() {
+    refused = run_command(command)
+    expect refused.exit_code == 1 and refused.stdout == ""
+    expect refused.stderr.lines().map(line => "{line.cut(',').0}").sorted()
+      == wrong.map(path => "submittals: {path}").sorted()
+    expect read_file("p/ledger.json") == ledger
+    @compare_bundle([])
+
+    for at, edit drawing in @drawings {
+      for path in wrong {
+        if drawing.papers.has(path) { discard(edit drawing, path) }
+      }
+
+      drawing.answers.retain((label, _) => informed[at].comments.has(label))
+    }
+
+    return @compare(verb, reread)
+  }
+
+  ran = run_command(command)
+  expect ran.exit_code == 0 and ran.stderr == ""
+  var sent = List<Drawing>()
+  if verb == "run" {
+    for edit drawing in informed {
+      if drawing.send() { sent.push(copy drawing) }
+    }
+
+    @drawings = copy informed
+  } else {
+    expect read_file("p/ledger.json") == ledger
+  }
+
+  @compare_bundle(sent)
+  compare_report(ran.stdout, informed)
+}
+
+// The next bundle has to hold just these drawings, or not exist if there are none.
+fn Story.compare_bundle(edit self, sent: [Drawing]) {
+  for at, cover in @covers {
+    expect read_file("p/issued/T-{(at + 1).zero_pad(4)}/cover.html") == cover
+  }
+
+  bundle = "p/issued/T-{(@covers.size + 1).zero_pad(4)}"
+  for drawing in @drawings {
+    expected = if sent.any(each => each.name == drawing.name) { drawing.file } else { none }
+    expect read_file("{bundle}/files/{drawing.name}.pdf") == expected
+  }
+
+  new_cover = read_file("{bundle}/cover.html")
+  expect (new_cover is none) == sent.is_empty()
+  if new_cover is some(cover) { @covers.push(cover) }
+}
+
+// The rows of one of the report's tables, with one space between words.
+fn rows_under(report: Str, title: Str) -> List<Text> {
+  table_text = report.cut_text("\n{title}\n").1 else return []
+  table_text.cut_text("\n\n").0.lines()[1..].map(line => line.words().list().join(" "))
+}
+
+fn turn(drawing: Drawing) -> Text {
+  if drawing.is_approved() { return "approved" }
+  if drawing.holder() == :customer { "customer" } else { "supplier" }
+}
+
+fn compare_report(report: Str, drawings: [Drawing]) {
+  expect rows_under(report, "DAYS HELD") == drawings.map(each => {
+    days = "{each.nights_with(:customer)} {each.nights_with(:supplier)}"
+    "{each.name} {days} {each.listed} {turn(each)} Part"
+  })
+
+  expect rows_under(report, "OPEN COMMENTS")
+    == drawings.flat_map(each => each.open_comments().map(label => {
+      state = if each.answers.has(label) { "answered" } else { "UNANSWERED" }
+      "{each.name} {label.revision} {label.number} {state} {each.comments[label]}"
+    }))
+
+  steps = rows_under(report, "MANUFACTURING STEPS")
+  expect steps.has("2021-06-01 Forge released") == drawings[0].is_approved()
+  expect steps.has("2021-07-01 Weld released") == drawings.all(each => each.is_approved())
+}
+
+// Plays a story that's long enough for each drawing to go back and forth several times.
+pub fn compare_story(seed: u32) {
+  write_file("p/steps.csv", "step,start,document\nForge,2021-06-01,X\nWeld,2021-07-01,X\nWeld,,Y")
+  var story = Story {
+    drawings: [Drawing { name: "X" }, Drawing { name: "Y" }],
+    rng: random.new(seed),
+  }
+
+  story.compare("run")
+
+  events = Event.all.flat_map(event => List.filled(event.weight, event))
+  for _ in 0..300 {
+    event = events[story.rng.below(events.size)]
+    story.play(event, story.rng.below(2))
+  }
+
+  story.compare("run")
+}
