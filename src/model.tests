@@ -15,6 +15,7 @@ pub data Trip { revision: Int, file: Text, sent: Int, answered: List<Label>, dec
 
 pub data Drawing {
   name: Text,
+  review_days: Int,
 
   // What's in the project's folder.
   listed: Int = 1,
@@ -67,6 +68,23 @@ pub fn Drawing.send(edit self) -> Bool {
   @trips.push(Trip { revision: @listed, file, sent: @today(), answered, decision: none })
   @hand_over(@today(), :customer)
   true
+}
+
+// The day on which the listed revision would be approved, if the supplier lost no time and the
+// customer took all of it.
+pub fn Drawing.expected_approval(self) -> Int {
+  if @holder() != :customer { return @today() + @review_days }
+  trip = @trips[@trips.size - 1]
+  due = trip.sent + @review_days
+  back = if due < @today() { @today() + @review_days } else { due }
+  if trip.revision == @listed { back } else { back + @review_days }
+}
+
+// The days since it last changed hands, unless the clock has stopped.
+pub fn Drawing.waited(self) -> Int? {
+  if @holder() == :nobody { return none }
+  trip = @trips[@trips.size - 1]
+  @today() - (trip.decision?.returned else trip.sent)
 }
 
 pub fn Drawing.forget_latest_review(edit self) {

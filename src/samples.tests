@@ -1,4 +1,5 @@
 // Values that the tests of several modules share.
+import html
 import time { Date }
 import ./document { Document }
 import ./history { Comment, CommentId, History, Review, Round, Verdict }
@@ -58,3 +59,11 @@ pub fn ledger_after_sending(revision: Str) -> Ledger {
 }
 
 pub fn sheet_of(text: Str) -> Sheet { Sheet { name: "x.csv", bytes: text.bytes } }
+
+// What a reader sees in each cell of a cover sheet's tables.
+pub fn cells_of(page: Str) -> List<Text> {
+  page.split_text("<td>").list()[1..].map(rest => {
+    cell = rest.cut_text("</td>").0
+    html.unescape(cell.replace("<small>", "|").replace("</small>", ""))
+  })
+}

@@ -1,8 +1,10 @@
 // Makes up a project's story, and checks each command in it against the model.
+import codec
 import random { Rng }
+import sha256
 import server/scenarios { read_file, remove_file, run_command, write_file }
 import ./model { Decision, Drawing, Label, Outcome, Paper }
-import ./samples { day }
+import ./samples { cells_of, day }
 
 // The ordinary events are the likeliest, so that each drawing gets through several revisions.
 table Event        | weight: Int {
@@ -24,6 +26,17 @@ table Event        | weight: Int {
   report           | 1
   run              | 8
 }
+
+data Step { name: Text, start: Int, needs: List<Text> }
+
+// By start. X has three days for a review and Y has five, so they often tie on slack, and then Y
+// blocks more steps.
+const steps: List<Step> = [
+  Step { name: "Forge", start: 30, needs: ["X"] },
+  Step { name: "Weld", start: 32, needs: ["X", "Y"] },
+  Step { name: "Coat", start: 40, needs: ["Y"] },
+  Step { name: "Test", start: 50, needs: ["Y"] },
+]
 
 type Story { drawings: List<Drawing>, rng: Rng, covers: List<Text> = [], serial: Int = 1 }
 
@@ -116,10 +129,10 @@ fn Story.correct_and_reread(edit self, at: Int) {
 }
 
 fn Story.write_folder(self) {
-  var list = "document,title,revision,file\n"
+  var list = "document,title,revision,file,review_days\n"
   var answers = "document,revision,comment_no,answer\n"
   for drawing in @drawings {
-    list.add("{drawing.name},Part,{drawing.listed},{drawing.name}.pdf\n")
+    list.add("{drawing.name},Part,{drawing.listed},{drawing.name}.pdf,{drawing.review_days}\n")
     for label, answer in drawing.answers {
       answers.add("{drawing.name},{label.revision},{label.number},{answer}\n")
     }
@@ -200,7 +213,39 @@ fn Story.compare_bundle(edit self, sent: [Drawing]) {
 
   new_cover = read_file("{bundle}/cover.html")
   expect (new_cover is none) == sent.is_empty()
-  if new_cover is some(cover) { @covers.push(cover) }
+  cover = new_cover else return
+  @covers.push(cover)
+  expect cover.contains("<h1>Transmittal T-{@covers.size.zero_pad(4)}</h1>")
+  expect cover.contains("<dd>{day(sent[0].today())}</dd>")
+  expect cells_of(cover) == sent.flat_map(item_cells) + sent.flat_map(reply_cells)
+
+  headings = "\u{feff}document;revision;returned;verdict;comment_no;comment\r\n"
+  expect read_file("{bundle}/review.csv")
+    == headings + sent.map(each => "{each.name};{each.listed};;;;\r\n").join("")
+}
+
+fn item_cells(drawing: Drawing) -> List<Text> {
+  checksum = codec.hex(sha256.sha256(drawing.file else ""))
+  [
+    drawing.name,
+    "{drawing.listed}",
+    "Part|files/{drawing.name}.pdf|SHA-256 {checksum}",
+    "{drawing.review_days} days",
+  ]
+}
+
+fn reply_cells(drawing: Drawing) -> List<Text> {
+  var cells = List<Text>()
+  for label in drawing.open_comments() {
+    cells.append([
+      "{label.revision}",
+      "{label.number}",
+      drawing.comments[label],
+      drawing.answers[label],
+    ])
+  }
+
+  cells
 }
 
 // The rows of one of the report's tables, with one space between words.
@@ -226,16 +271,46 @@ fn compare_report(report: Str, drawings: [Drawing]) {
       "{each.name} {label.revision} {label.number} {state} {each.comments[label]}"
     }))
 
-  steps = rows_under(report, "MANUFACTURING STEPS")
-  expect steps.has("2021-06-01 Forge released") == drawings[0].is_approved()
-  expect steps.has("2021-07-01 Weld released") == drawings.all(each => each.is_approved())
+  waiting = drawings.filter(each => not each.is_approved())
+  expect rows_under(report, "MANUFACTURING STEPS").join(" ")
+    == steps.map(step => step_row(step, waiting)).join(" ")
+
+  chased = rows_under(report, "CHASE FIRST")
+  expected =
+    waiting.sorted_by(each => (slack(each), -(each.waited() else 0), -blocked_by(each).size))
+  expect chased.map(row => row.words().list()[..6].join(" ")) == expected.map(chase_row)
+}
+
+fn step_row(step: Step, waiting: [Drawing]) -> Text {
+  blockers = waiting.filter(each => step.needs.has(each.name))
+  var row =
+    "{day(step.start)} {step.name} {if blockers.is_empty() { "released" } else { "BLOCKED" }}"
+  for side in ["customer", "supplier"] {
+    names = blockers.filter(each => turn(each) == side).map(each => copy each.name)
+    if not names.is_empty() { row.add(" {side}: {names.join(", ")}") }
+  }
+
+  row
+}
+
+fn blocked_by(drawing: Drawing) -> List<Step> { steps.filter(step => step.needs.has(drawing.name)) }
+
+fn slack(drawing: Drawing) -> Int { blocked_by(drawing)[0].start - drawing.expected_approval() }
+
+// All of the row but what there is to do.
+fn chase_row(drawing: Drawing) -> Text {
+  blocked = blocked_by(drawing)
+  waited: Text = drawing.waited().map(days => "{days}") else "-"
+  "{drawing.name} {turn(drawing)} {slack(drawing)} {waited} {blocked[0].name} +{blocked.size - 1}"
 }
 
 // Plays a story that's long enough for each drawing to go back and forth several times.
 pub fn compare_story(seed: u32) {
-  write_file("p/steps.csv", "step,start,document\nForge,2021-06-01,X\nWeld,2021-07-01,X\nWeld,,Y")
+  rows = steps.reversed()
+    .flat_map(step => step.needs.map(name => "{step.name},{day(step.start)},{name}\n"))
+  write_file("p/steps.csv", "step,start,document\n{rows.join("")}")
   var story = Story {
-    drawings: [Drawing { name: "X" }, Drawing { name: "Y" }],
+    drawings: [Drawing { name: "X", review_days: 3 }, Drawing { name: "Y", review_days: 5 }],
     rng: random.new(seed),
   }
 

@@ -1,6 +1,5 @@
-import html
 import ./history { Answer, Comment, CommentId }
-import ./samples { contract, day }
+import ./samples { cells_of, contract, day }
 
 fn reply_to(revision: Str, number: Str, text: Str, answer: Answer) -> Reply {
   Reply { comment: Comment { id: CommentId { revision, number }, text }, answer }
@@ -63,14 +62,6 @@ test "a cover sheet says what was sent" {
       </html>
 
       """
-}
-
-// What a reader sees in each cell of the page's tables.
-fn cells_of(page: Str) -> List<Text> {
-  page.split_text("<td>").list()[1..].map(rest => {
-    cell = rest.cut_text("</td>").0
-    html.unescape(cell.replace("<small>", "|").replace("</small>", ""))
-  })
 }
 
 test "whatever the items hold, each cell reads back as it was given" (items: List<Item>) {
