@@ -8,8 +8,8 @@ import ./story
 const list_headings = "document,title,revision,file\n"
 const review_headings = "document,revision,returned,verdict,comment_no,comment\n"
 
-fn with_project(scene: fn()) {
-  scenarios.run(main, autostart: false, () => {
+fn with_project(scene: fn(), settings: [Str] = []) {
+  scenarios.run(main, autostart: false, settings: settings, () => {
     write_file("p/project.csv", "project,supplier,customer\nHavørn,Fjord Ventil,Nordhav\n")
     write_file("p/documents.csv", "{list_headings}GA-1,Valve,A,pdf/ga.pdf\nWP-1,Welding,A,wp.pdf\n")
     write_file(
@@ -84,6 +84,25 @@ test "a review that isn't CSV gets a warning, and a spreadsheet's lock file does
   })
 }
 
+test "a hidden folder of reviews is passed over" with scenarios {
+  with_project(() => {
+    before = on_day(1, "report p")
+    write_file("p/reviews/.old/1.csv", "{review_headings}GA-1,A,2021-03-01,approved,,\n")
+    expect on_day(1, "report p") == before
+  })
+}
+
+// The simulated clock starts just after 09:00 UTC on 2027-03-01.
+test "today is the machine's local date, and a run can't be a day ahead of it" with scenarios {
+  (zone_rule, today, tomorrow) =
+    each(("TZ=CET-1", "2027-03-01", "2027-03-02"), ("TZ=HST10", "2027-02-28", "2027-03-01"))
+  with_project(settings: [zone_rule], () => {
+    expect run_command("run p --today {tomorrow}") == refusal("a run can't be dated in the future")
+    expect run_command("run p").stdout.contains("Havørn on {today}\n")
+    expect contents("p/issued/T-0001/cover.html").contains("<dd>{today}</dd>")
+  })
+}
+
 test "a wrong command line and a missing file have their own exit codes" with scenarios {
   with_project(() => {
     expect run_command("report p --today 2021-02-30").exit_code == 2
@@ -154,6 +173,35 @@ test "the bundle's review sheet releases the steps, until a file is edited" with
     edited = on_day(6, "run p").stdout
     expect edited.starts_with("Nothing is ready")
       and edited.contains("Weld   BLOCKED   supplier: WP-1")
+  })
+}
+
+test "taking a document off the list doesn't shed its comments or its days" with scenarios {
+  with_project(() => {
+    first_round()
+    answer_comment()
+    write_file("p/documents.csv", "{list_headings}WP-1,Welding,A,wp.pdf\n")
+    write_file("p/steps.csv", "step,start,document\n")
+    expect report.one_line(on_day(6, "run p").stdout)
+      .ends_with("GA-1 4 1 (no longer on the document list)")
+
+    remove_file("p/reviews/1.csv")
+    remove_file("p/answers.csv")
+    list_revision_b()
+    held = report.one_line(on_day(9, "run p").stdout)
+    expect held.starts_with("Nothing is ready") and held.contains("GA-1 4 4 B supplier")
+    expect held.contains("GA-1 supplier - 4 - answer 1 comment")
+  })
+}
+
+test "today can't be before a recorded review of any document" with scenarios {
+  with_project(() => {
+    _ = on_day(1, "run p")
+    write_file("p/reviews/1.csv", "{review_headings}{each("GA-1", "WP-1")},A,2021-03-05,approved,,")
+    _ = on_day(5, "run p")
+    remove_file("p/reviews/1.csv")
+    expect on_day(4, each("run p", "report p", "history p GA-1"))
+      == refusal("today can't be 2021-03-04, since the ledger goes up to 2021-03-05")
   })
 }
 

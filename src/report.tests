@@ -50,3 +50,24 @@ test "a document that's taken off the list keeps its days" {
 }
 
 expect one_line("Too thin.\r\n See\u{1b}[2J") == "Too thin. See\u{fffd}[2J"
+
+test "each thing that holds a document back has its remedy" {
+  var state = project_on(9, [])
+  state.book.record_review("GA-1", "A", review_of(:approved, 5))
+  expect next_action(state, listed_at("")) == "write it, and list its revision"
+  expect next_action(state, Document { ..listed_at("B"), content: :not_named })
+    == "list the file of rev B"
+  expect next_action(state, Document { ..listed_at("A"), revision: "B" })
+    == "update the file of rev B: it's still rev A"
+  expect next_action(state, Document { ..listed_at("B"), revision: "A" })
+    == "restore the file or list a new revision: it isn't the rev A that was approved"
+
+  _ = state.book.issue(contract, [listed_at("B")], day(6))
+  state.book.record_review("GA-1", "B", review_of(:withdrawn, 7))
+  expect next_action(state, listed_at("A")) == "correct the list: rev A has been superseded"
+}
+
+test "a history shows the days of a revision that the customer still has" {
+  expect one_line(document_history("GA-1", project_on(9, []).book.history_of("GA-1"), day(9)))
+    .ends_with("A 7 0 T-0001 2021-03-02 -")
+}

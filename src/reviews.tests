@@ -44,6 +44,12 @@ test "each mistake in a review sheet is named" {
   expect problems_of(["GA-1,A,2021-03-10,approved,,"]) == "2021-03-10 is after today, 2021-03-09"
   expect problems_of(["GA-1,A,2021-03-05,ok,,"])
     == "verdict has to be approved, rejected or withdrawn"
+  expect problems_of(["GA-1,A,2021-03-05,,,"]) == "verdict is blank"
+  expect problems_of(["GA-1,A,5 March,approved,,"])
+    == "returned has to be a date, as 2027-03-31 or 31.03.2027"
+  expect problems_of(["GA-1,A,2021-03-05,rejected,1,"]) == "comment is blank"
+  expect problems_of(["GA-1,B,,,1,Too thin"]) == "GA-1 revision B has never been sent"
+  expect problems_of(["GA-2,A,,,1,Too thin"]) == "GA-2 revision A has never been sent"
   expect problems_of(["GA-1,A,,approved,,"]) == "returned is blank"
   expect problems_of(["GA-1,A,2021-03-05,rejected,,Too thin"]) == "comment_no is blank"
   expect problems_of([",,,,2,Too thin"]) == "document is blank"

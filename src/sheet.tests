@@ -16,6 +16,12 @@ test "a damaged sheet gives no rows" {
   expect read_cells([0xf8]) == ["x.csv: it isn't UTF-8, so save it as CSV UTF-8"]
 }
 
+test "a cell is never dropped for a second column of its name, or for a stray comma" {
+  expect read_cells("a,b_c,B c\n1,2,\n") == ["x.csv, line 1: two columns have the same name"]
+  expect read_cells("a,b_c\n1,Too thin, and long\n")
+    == ["x.csv, line 2: a row has a different number of cells than the header"]
+}
+
 test "any bytes give either rows or one problem" (bytes: List<u8>) {
   var problems = List<Text>()
   rows = Sheet { name: "x.csv", bytes: concat(["a,b\n", bytes]) }.rows(["a"], edit problems)
