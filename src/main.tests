@@ -262,6 +262,17 @@ test "an edited cover sheet is noticed, and the original can be printed" with sc
   })
 }
 
+test "every cover sheet is checked, and not just the first or the latest" with scenarios {
+  with_project(() => {
+    prepare_second_bundle()
+    _ = on_day(8, "run p")
+    path = "issued/T-000{each(1, 2)}/cover.html"
+    write_file("p/{path}", "edited")
+    expect on_day(9, "run p").stderr
+      == "submittals: warning: {path} was changed or removed: the command `cover` prints the original\n"
+  })
+}
+
 test "an old, lost or damaged ledger can't reuse a number" with scenarios {
   with_project(() => {
     prepare_second_bundle()
@@ -291,6 +302,15 @@ test "a mistyped approval is corrected only on request" with scenarios {
     corrected = on_day(7, "run p --reread wp-1")
     expect corrected.stdout.contains("0 approved") and corrected.stdout.count("UNANSWERED") == 2
     expect on_day(7, "run p") == corrected
+  })
+}
+
+test "several documents can be reread at once" with scenarios {
+  with_project(() => {
+    first_round()
+    _ = on_day(6, "run p")
+    remove_file("p/reviews/1.csv")
+    expect on_day(7, "run p --reread GA-1 --reread WP-1").stdout.contains("2 with the customer")
   })
 }
 

@@ -11,7 +11,14 @@ pub data Label { revision: Int, number: Int }
 // A review sheet with one row.
 pub type Paper = verdict(revision: Int, Decision) | comment(Label, text: Text)
 
-pub data Trip { revision: Int, file: Text, sent: Int, answered: List<Label>, decision: Decision? }
+pub data Trip {
+  revision: Int,
+  file: Text,
+  sent: Int,
+  bundle: Int,
+  answered: Map<Label, Text>,
+  decision: Decision?,
+}
 
 pub data Drawing {
   name: Text,
@@ -35,8 +42,10 @@ pub fn Drawing.holder(self) -> Holder { @holders[@today() - 1] }
 
 pub fn Drawing.pass_night(edit self) { @holders.push(@holder()) }
 
-pub fn Drawing.nights_with(self, side: Holder) -> Int {
-  @holders[..@today() - 1].count(holder => holder == side)
+// The customer's days and the supplier's, from the day `from` up to the day `to`.
+pub fn Drawing.days_held(self, from: Int, to: Int) -> (Int, Int) {
+  ended = @holders[from - 1..to - 1]
+  (ended.count(holder => holder == :customer), ended.count(holder => holder == :supplier))
 }
 
 fn Drawing.hand_over(edit self, from: Int, side: Holder) {
@@ -53,19 +62,19 @@ pub fn Drawing.is_approved(self) -> Bool {
 }
 
 pub fn Drawing.open_comments(self) -> List<Label> {
-  closed = @trips.filter(trip => trip.is_approved()).flat_map(trip => trip.answered)
+  closed = @trips.filter(trip => trip.is_approved()).flat_map(trip => trip.answered.keys())
   @comments.keys().filter(label => not closed.has(label))
 }
 
 // Sends the listed revision if it may go, and says whether it did.
-pub fn Drawing.send(edit self) -> Bool {
+pub fn Drawing.send(edit self, bundle: Int) -> Bool {
   file = @file else return false
   if file.is_empty() or @holder() == :customer { return false }
   if @trips.any(trip => trip.revision == @listed or trip.file == file) { return false }
-  answered = @open_comments()
-  if not answered.all(label => @answers.has(label)) { return false }
+  if not @open_comments().all(label => @answers.has(label)) { return false }
 
-  @trips.push(Trip { revision: @listed, file, sent: @today(), answered, decision: none })
+  answered = Map.of(@open_comments(), label => (label, copy @answers[label]))
+  @trips.push(Trip { revision: @listed, file, sent: @today(), bundle, answered, decision: none })
   @hand_over(@today(), :customer)
   true
 }

@@ -24,7 +24,8 @@ table Event        | weight: Int {
   remove_sheet     | 3
   reread           | 1
   report           | 1
-  run              | 8
+  run              | 7
+  run_and_look     | 1
 }
 
 data Step { name: Text, start: Int, needs: List<Text> }
@@ -76,6 +77,12 @@ fn Story.play(edit self, event: Event, at: Int) {
     :reread => @correct_and_reread(at)
     :report => @compare("report")
     :run => @compare("run")
+    :run_and_look => {
+      @compare("run")
+      compare_history(@drawings[at])
+      cover_at = @rng.below(@covers.size)
+      expect run_command("cover p {cover_at + 1}").stdout == @covers[cover_at]
+    }
   }
 }
 
@@ -187,7 +194,7 @@ fn Story.compare(edit self, verb: Str, reread: Int? = none) {
   var sent = List<Drawing>()
   if verb == "run" {
     for edit drawing in informed {
-      if drawing.send() { sent.push(copy drawing) }
+      if drawing.send(@covers.size + 1) { sent.push(copy drawing) }
     }
 
     @drawings = copy informed
@@ -260,9 +267,15 @@ fn turn(drawing: Drawing) -> Text {
 }
 
 fn compare_report(report: Str, drawings: [Drawing]) {
+  counts =
+    ["approved", "customer", "supplier"].map(side => drawings.count(each => turn(each) == side))
+  expect report.contains(
+    "Documents: {counts[0]} approved, {counts[1]} with the customer, {counts[2]} with the supplier."
+  )
+
   expect rows_under(report, "DAYS HELD") == drawings.map(each => {
-    days = "{each.nights_with(:customer)} {each.nights_with(:supplier)}"
-    "{each.name} {days} {each.listed} {turn(each)} Part"
+    (customer, supplier) = each.days_held(1, each.today())
+    "{each.name} {customer} {supplier} {each.listed} {turn(each)} Part"
   })
 
   expect rows_under(report, "OPEN COMMENTS")
@@ -279,6 +292,11 @@ fn compare_report(report: Str, drawings: [Drawing]) {
   expected =
     waiting.sorted_by(each => (slack(each), -(each.waited() else 0), -blocked_by(each).size))
   expect chased.map(row => row.words().list()[..6].join(" ")) == expected.map(chase_row)
+  for at, each in expected {
+    if each.trips.last() is some(trip) and trip.decision is none {
+      expect chased[at].contains("review rev {trip.revision} from T-{trip.bundle.zero_pad(4)},")
+    }
+  }
 }
 
 fn step_row(step: Step, waiting: [Drawing]) -> Text {
@@ -302,6 +320,32 @@ fn chase_row(drawing: Drawing) -> Text {
   blocked = blocked_by(drawing)
   waited: Text = drawing.waited().map(days => "{days}") else "-"
   "{drawing.name} {turn(drawing)} {slack(drawing)} {waited} {blocked[0].name} +{blocked.size - 1}"
+}
+
+fn compare_history(drawing: Drawing) {
+  printed = run_command("history p {drawing.name} --today {day(drawing.today())}").stdout
+  var revisions = List<Text>()
+  for at, trip in drawing.trips {
+    (customer, supplier) =
+      drawing.days_held(trip.sent, drawing.trips.get(at + 1)?.sent else drawing.today())
+    back: Text = trip.decision.map(each => "{day(each.returned)} {each.outcome.name}") else "-"
+    revisions.push(
+      "{trip.revision} {customer} {supplier} T-{trip.bundle.zero_pad(4)} {day(trip.sent)} {back}"
+    )
+  }
+
+  var comments = List<Text>()
+  for label, text in drawing.comments {
+    state = if drawing.open_comments().has(label) { "open" } else { "closed" }
+    comments.push("{label.revision} {label.number} {state} {text}")
+    for trip in drawing.trips {
+      answer = trip.answered.get(label) else continue
+      comments.push("Answer with rev {trip.revision}: {answer}")
+    }
+  }
+
+  expect rows_under(printed, "REVISIONS") == revisions
+  expect rows_under(printed, "COMMENTS") == comments
 }
 
 // Plays a story that's long enough for each drawing to go back and forth several times.
