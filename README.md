@@ -58,13 +58,19 @@ Sheets are CSV in UTF-8, with commas or semicolons, and may have other columns t
 The program keeps ledger.json, which is its memory, and issued/, which has a folder to send for each transmittal: cover.html, copies of the files and a blank review sheet. Back them up together, and don't edit them.
 
 ## What's proved
-- A document counts as approved exactly when the last revision in its history was approved, is the one listed, and has the checksum of the file. Within a document, a verdict is recorded only on the revision that it names.
-- A step is released exactly when all of its documents are approved.
-- Every bundled revision carries an answer to each recorded comment that's open, and no eligible revision is left out. When a comment closes is only tested.
-- Each side's total is the number of days that ended with the document in its hands. From first submission to first approval, or to today if there's none, the two totals add up to all of the days.
-- No command saves a ledger in which an issued cover sheet has changed, gone or moved to another number, and each bundle takes the ledger's next number.
-- The ledger never has a document's revision as sent twice.
+The proofs are about the ledger, and about what's decided from the sheets once they've been read. Reading the files and printing the results are only tested.
 
-**Checked on every run:** that each copy in a new bundle matches the checksum on its cover, that the cover sheets in issued/ match the ledger's, and that the ledger isn't older than issued/.
+- **Approval.** A document counts as approved exactly when the last revision in its history was approved, is the one listed, and has the checksum of the file. A step is released exactly when all of its documents are approved.
+- **Reviews.** The ledger accepts a verdict exactly when its revision had been sent by then and has no other verdict. It accepts a comment exactly when its revision has a verdict and no other comment with that number. Entering a row's verdict or comment puts it under the document and revision that the row names, and changes nothing else. That every row of every sheet is entered, or else reported as a mistake, is only tested.
+- **Comments.** A recorded comment closes exactly when the customer approves a revision that went out with an answer to that very comment. Every bundled revision carries the supplier's answer to each recorded comment that's open. Matching the rows of answers.csv to the comments is only tested.
+- **Bundles.** A bundle holds all of the eligible revisions and no others. Each is entered under its own document with its revision, checksum, answers, transmittal and date, and the other documents are left alone. The ledger never has a document's revision as sent twice. That `a` is revision `A` and `1` is `01` is only tested.
+- **Memory.** No command saves a ledger in which a submission, a verdict or a comment has changed or gone. The one exception is `--reread`, which can only remove or replace the verdict and the comments of the last revision sent of a document that it names.
+- **Days.** Each side's total is the number of days that ended with the document in its hands. From first submission to first approval, or to today if there's none, the two totals add up to all of the days.
+- **Cover sheets.** No command saves a ledger in which an issued cover sheet has changed, gone or moved to another number, and each bundle takes the ledger's next number. A run saves a new cover sheet only after staging its bundle with that same sheet, and moves a bundle into issued/ only after saving the ledger. What the staging and saving write to the disk is only tested.
+- **Chasing.** The list has every listed document that isn't approved and none that is, in order of slack, then of waiting, then of the steps blocked. Working out those three numbers is only tested.
 
-**Only tested:** reading the sheets and files, entering each bundled revision and each review under the right document, the order of chasing, what the reports and cover sheets print, that the files in issued/ are left alone, that two runs take turns, and that a kill, a power cut or a failing disk leaves a whole bundle or none. The whole program is also compared with a day-by-day model.
+**Checked on every run:** that each copy in a new bundle matches the checksum on its cover, that the cover sheets in issued/ match the ledger's, and that issued/ has no bundle that the ledger lacks. A run would also stop before saving, rather than bundle a document twice or date a submission before the last return.
+
+**Only tested, besides what's named above:** what the reports, the cover sheets and the blank review sheets say, that the files in issued/ are left alone, that two runs take turns, and that a kill, a power cut or a failing disk leaves a whole bundle or none.
+
+The whole program is also compared with a day-by-day model (src/model.tests), on made-up stories of two drawings (src/story.tests). They include late and contradictory reviews, reused comment numbers, removed sheets, files and answers, earlier revisions that are listed again, and `--reread`.
