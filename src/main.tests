@@ -353,3 +353,25 @@ test "the program agrees with a day-by-day model" (seed: u32) with scenarios {
   set_time_limit(300s)
   with_project(() => story.compare_story(seed))
 }
+
+test "a stray space in a step's name doesn't release it" with scenarios {
+  with_project(() => {
+    first_round()
+    write_file(
+      "p/steps.csv",
+      "step,start,document\nWeld overlay,2021-04-01,WP-1\nWeld  overlay,2021-04-01,GA-1\n",
+    )
+    printed = on_day(6, "report p").stdout
+    expect printed.count("released") == 0
+    expect printed.contains("Weld overlay  BLOCKED  supplier: GA-1")
+  })
+}
+
+test "an answer that can't be seen doesn't let a revision out" with scenarios {
+  with_project(() => {
+    first_round()
+    list_revision_b()
+    write_file("p/answers.csv", "document,revision,comment_no,answer\nGA-1,A,1,\u{200b}\n")
+    expect on_day(6, "run p").stdout.starts_with("Nothing is ready")
+  })
+}
