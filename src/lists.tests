@@ -1,4 +1,6 @@
-import ./samples { comment_on, contract, day, ledger_after_sending, listed_at, review_of, sheet_of }
+import ./samples {
+  comment_on, contract, day, each_lookalike, ledger_after_sending, listed_at, review_of, sheet_of,
+}
 
 test "the project's sheet has one row" {
   var problems = List<Text>()
@@ -86,4 +88,25 @@ test "a step gathers its rows, which have to agree" {
   expect steps_in("Weld,2021-04-01,C") == ["x.csv, row 2: C isn't on the document list"]
   expect steps_in("Weld,2021-04-01,A\nWeld,2021-04-02,B")
     == ["x.csv, row 3: Weld already starts on 2021-04-01"]
+}
+
+test "names that look the same are one step, and others aren't" {
+  name = each_lookalike("Weld 1-2")
+  expect steps_in("Weld 1-2,1.4.2021,A\n\"{name}\",1.4.2021,B\nWeld 12,1.4.2021,B")
+    == ["Weld 1-2 2021-04-01 A+B", "Weld 12 2021-04-01 B"]
+}
+
+test "a number that looks like another isn't a new document" {
+  var book = Ledger.new()
+  _ = book.issue(contract, [listed_at("A", "GA 1-2")], day(1))
+  number = each_lookalike("GA 1-2")
+  expect documents_in("\"{number}\",Valve,B,b,", book)
+    == "x.csv, row 2: {number} was sent as GA 1-2, so list it as GA 1-2"
+  expect documents_in("GA 1-2,Valve,A,a,\n\"{number}\",Valve,B,b,", book)
+    == "x.csv, row 3: {number} is listed twice"
+}
+
+test "a revision that looks like one that was sent isn't a new one" {
+  expect documents_in("GA-1,Valve,\"{each_lookalike("A 1-2")}\",a,", ledger_after_sending("A 1-2"))
+    == "GA-1|A 1-2|a|14"
 }

@@ -67,3 +67,14 @@ pub fn cells_of(page: Str) -> List<Text> {
     html.unescape(cell.replace("<small>", "|").replace("</small>", ""))
   })
 }
+
+// Characters that come along unseen with pasted text.
+pub const unseen: [Str; 6] = ["\u{200b}", "\u{feff}", "\u{ad}", "\u{200e}", "\u{2060}", "\u{7}"]
+
+// Each way for the text to be typed or pasted, and still read the same.
+pub fn each_lookalike(text: Str) -> Text {
+  space = each(" ", "  ", "\u{a0}", "\t", "\n", " \r\n")
+  dash = each("-", "\u{2011}", "\u{2013}")
+  at = each(0, 1, text.size)
+  "{text[..at]}{each(unseen)}{text[at..]}".replace(" ", space).replace("-", dash)
+}

@@ -1,3 +1,5 @@
+import ./samples { each_lookalike, unseen }
+
 fn read_cells(bytes: [u8]) -> List<Text> {
   var problems = List<Text>()
   rows = Sheet { name: "x.csv", bytes }.rows(["a", "b_c"], edit problems)
@@ -31,4 +33,16 @@ test "any bytes give either rows or one problem" (bytes: List<u8>) {
 test "only a date that has one meaning is accepted" {
   expect parse_date(each("2027-03-01", "01.03.2027", "1.3.2027")) == Date.of(2027, 3, 1)
   expect parse_date(each("01.03.27", "1/3/2027", "29.02.2027", "..2027", "2027.03.01")) is none
+}
+
+test "a column is found by how its heading looks" {
+  expect read_cells("a,\"{each_lookalike("B c")}\"\n1,2\n") == ["x.csv, row 2=1|2"]
+}
+
+test "a cell is blank exactly when nothing in it shows" {
+  padding = "{each(unseen)}{each("", " ", "\u{a0}")}{each(unseen)}"
+  expect read_cells("a,b_c\n1,{padding}\n{padding},\n") == ["x.csv, row 2=1|"]
+
+  mark = each("-", "ø", "✓")
+  expect read_cells("a,b_c\n1,{padding}{mark}\n") == ["x.csv, row 2=1|{padding}{mark}"]
 }
