@@ -1,6 +1,7 @@
 // What has passed between the supplier and the customer for one document.
 import json { Json }
 import time { Date }
+import ./looks { as_seen }
 
 // A revision is withdrawn if the supplier takes it back before the customer has decided.
 pub type Verdict = approved | rejected | withdrawn
@@ -68,18 +69,22 @@ pub fn History.has_sent(self, revision: Str) -> Bool {
 // A spreadsheet turns 01 into 1, which mustn't pass for a new revision. So this returns the
 // spelling that the revision was sent with, if it has been sent.
 pub fn History.spelling_of(self, revision: Str) -> Text {
-  claim without_leading_zeros(result) == without_leading_zeros(revision)
+  claim plain_code(result) == plain_code(revision)
   claim @has_sent(result) or result == revision
   claim every round in @rounds {
-    if without_leading_zeros(round.revision) == without_leading_zeros(revision) {
-      @has_sent(result)
-    }
+    if plain_code(round.revision) == plain_code(revision) { @has_sent(result) }
   }
 
-  plain = without_leading_zeros(revision)
-  @rounds.first_where(round => without_leading_zeros(round.revision) == plain)?.revision
-    else revision
+  // An older ledger may have two revisions that look alike, and each keeps its own reviews.
+  claim if @has_sent(revision) { result == revision }
+
+  if @has_sent(revision) { return revision }
+  plain = plain_code(revision)
+  @rounds.first_where(round => plain_code(round.revision) == plain)?.revision else revision
 }
+
+// What's left of a revision or a document's number, however it was typed, pasted or saved.
+pub fn plain_code(code: Str) -> Text { without_leading_zeros(as_seen(code)) }
 
 pub fn without_leading_zeros(code: Str) -> Text {
   if code.is_empty() or not code.bytes.all(byte => byte.is_digit()) { return code }

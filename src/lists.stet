@@ -2,8 +2,9 @@
 // add nothing to `problems`.
 import unicode
 import ./document { Document }
-import ./history { Answer, without_leading_zeros }
+import ./history { Answer, plain_code }
 import ./ledger { Ledger }
+import ./looks { as_seen }
 import ./project { Step }
 import ./reviews
 import ./sheet { Invalid, Row, Sheet, each_row }
@@ -34,14 +35,17 @@ pub fn read_documents(
 ) -> Map<Text, Document> {
   claim project.is_by_number(result)
 
-  var documents = Map<Text, Document>(), files = Set<Text>()
+  var documents = Map<Text, Document>(), numbers = Set<Text>(), files = Set<Text>()
   rows = source.rows(["document", "title", "revision", "file"], edit problems)
   unlisted = unlisted_by_plain_number(rows, book)
   each_row(rows, edit problems, row => {
     listed = document_in(row, book)
-    if documents.has(listed.number) { fail Invalid { message: "{listed.number} is listed twice" } }
+    if not numbers.add(as_seen(listed.number)) {
+      fail Invalid { message: "{listed.number} is listed twice" }
+    }
+
     if not book.histories.has(listed.number)
-        and unlisted.get(without_leading_zeros(listed.number)) is some(sent) {
+        and unlisted.get(plain_code(listed.number)) is some(sent) {
       fail Invalid { message: "{listed.number} was sent as {sent}, so list it as {sent}" }
     }
 
@@ -60,7 +64,7 @@ pub fn read_documents(
 fn unlisted_by_plain_number(rows: [Row], book: Ledger) -> Map<Text, Text> {
   listed = Set.of(rows.map(row => sheet.to_code(row.text("document"))))
   unlisted = book.histories.keys().filter(number => not listed.has(number))
-  Map.of(unlisted, number => (without_leading_zeros(number), copy number))
+  Map.of(unlisted, number => (plain_code(number), copy number))
 }
 
 fn document_in(row: Row, book: Ledger) -> Document {
@@ -125,7 +129,7 @@ pub fn read_steps(
   rows = source.rows(["step", "start", "document"], edit problems)
   each_row(rows, edit problems, row => {
     name = row.required("step")
-    key = unicode.name_key(name)
+    key = unicode.name_key(as_seen(name))
     if not steps.has(key) {
       steps[key] = Step { name, start: row.date("start"), needs: [] }
     }

@@ -2,6 +2,7 @@
 import csv
 import time { Date }
 import unicode
+import ./looks { as_seen }
 
 pub data Sheet { name: Text, bytes: List<u8> }
 
@@ -28,7 +29,7 @@ fn Sheet.parse(self, columns: [Str]) -> List<Row> {
 
   // Only the headings are free of the commas in people's sentences.
   var reader = csv.named_reader(text, csv.guess_separator(text.trim_start().cut('\n').0))
-  reader.rename_columns(name => unicode.trim(name).lower_ascii().replace(" ", "_"))
+  reader.rename_columns(name => as_seen(name).lower_ascii().replace(" ", "_"))
   for column in columns {
     if not reader.names.has(column) { fail Invalid { message: "there's no column named {column}" } }
   }
@@ -37,7 +38,8 @@ fn Sheet.parse(self, columns: [Str]) -> List<Row> {
   while reader.next() {
     var cells = Map<Text, Text>()
     for at, cell in reader.row {
-      cells[reader.names[at]] = unicode.trim(csv.unescape_formula(cell))
+      typed = csv.unescape_formula(cell)
+      cells[reader.names[at]] = if as_seen(typed).is_empty() { "" } else { unicode.trim(typed) }
     }
 
     if cells.any((_, cell) => not cell.is_empty()) {
