@@ -46,3 +46,7 @@ test "a cell is blank exactly when nothing in it shows" {
   mark = each("-", "ø", "✓")
   expect read_cells("a,b_c\n1,{padding}{mark}\n") == ["x.csv, row 2=1|{padding}{mark}"]
 }
+
+test "a heading may be wrapped in its cell" {
+  expect read_cells("a;b_c;\"Intern\nmerknad\"\r\n1;2;x\r\n") == ["x.csv, row 2=1|2"]
+}
