@@ -50,3 +50,15 @@ test "a cell is blank exactly when nothing in it shows" {
 test "a heading may be wrapped in its cell" {
   expect read_cells("a;b_c;\"Intern\nmerknad\"\r\n1;2;x\r\n") == ["x.csv, row 2=1|2"]
 }
+
+test "nothing in another column changes how a sheet is read" (words: Text, note: Text) {
+  heading = "x{each("", "\n", "\r\n", ",,,,", ";;;;", "\t\t\t\t", "||||", "\"")}{words}"
+  var writer = csv.Writer.for_programs(each(',', ';', '\t', '|'))
+  at = each(0..3)
+  var headings: List<Text> = ["a", "b_c"], cells: List<Text> = ["1", "2"]
+  headings.insert(at, heading)
+  cells.insert(at, note)
+  writer.write_row(headings)
+  writer.write_row(cells)
+  expect read_cells("{each("", "\u{feff}")}{writer.take_text()}") == ["x.csv, row 2=1|2"]
+}
