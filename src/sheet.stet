@@ -27,9 +27,8 @@ pub fn Sheet.rows(self, columns: [Str], edit problems: List<Text>) -> List<Row> 
 fn Sheet.parse(self, columns: [Str]) -> List<Row> {
   text = @bytes.utf8() else fail Invalid { message: "it isn't UTF-8, so save it as CSV UTF-8" }
 
-  // Only the headings are free of the commas in people's sentences.
-  var reader = csv.named_reader(text, csv.guess_separator(text.trim_start().cut('\n').0))
-  reader.rename_columns(name => as_seen(name).lower_ascii().replace(" ", "_"))
+  var reader = csv.named_reader(text, separator_of(text, columns))
+  reader.rename_columns(column_name)
   for column in columns {
     if not reader.names.has(column) { fail Invalid { message: "there's no column named {column}" } }
   }
@@ -48,6 +47,20 @@ fn Sheet.parse(self, columns: [Str]) -> List<Row> {
   }
 
   rows
+}
+
+fn column_name(heading: Str) -> Text { as_seen(heading).lower_ascii().replace(" ", "_") }
+
+const separators: [csv.Separator; 4] = [',', ';', '\t', '|']
+
+// The one that finds the most of these columns, and then the most headings.
+fn separator_of(text: Str, columns: [Str]) -> csv.Separator {
+  separators.max_by(separator => {
+    var reader = csv.reader(text, separator)
+    _ = reader.next() catch _ { return (0, 0) }  // The quotes don't fit this separator.
+    names = reader.row.map(heading => column_name(heading))
+    (columns.count(column => names.has(column)), names.size)
+  }) else panic("there are separators to choose from")
 }
 
 // Goes on past an invalid row, so that one run shows all of the problems.

@@ -15,6 +15,7 @@ test "a damaged sheet gives no rows" {
   expect read_cells("") == ["x.csv: there's no column named a"]
   expect read_cells("a,b\n1,2\n") == ["x.csv: there's no column named b_c"]
   expect read_cells("a,b_c\n1,2\n3,\"4") == ["x.csv, line 3: a quote isn't closed"]
+  expect read_cells("\"x\";\"y\"\n") == ["x.csv: there's no column named a"]
   expect read_cells([0xf8]) == ["x.csv: it isn't UTF-8, so save it as CSV UTF-8"]
 }
 
