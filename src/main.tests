@@ -1,7 +1,7 @@
 // These tests run the real main on a simulated machine, with a project in the folder p.
 import server/scenarios {
-  CommandResult, check_all_or_nothing, check_concurrent, read_file, remove_file, run_command,
-  write_file,
+  CommandResult, check_all_or_nothing, check_concurrent, main_host, read_file, remove_file,
+  run_command, write_file,
 }
 import ./story
 
@@ -373,5 +373,16 @@ test "an answer that can't be seen doesn't let a revision out" with scenarios {
     list_revision_b()
     write_file("p/answers.csv", "document,revision,comment_no,answer\nGA-1,A,1,\u{200b}\n")
     expect on_day(6, "run p").stdout.starts_with("Nothing is ready")
+  })
+}
+
+test "an old cover sheet that can't be read doesn't hide a new bundle" with scenarios {
+  with_project(() => {
+    prepare_second_bundle()
+    main_host().edit_disk(disk => disk.denied.push("p/issued/T-0001/cover.html"))
+    ran = on_day(8, "run p")
+    expect read_file("p/issued/T-0002/cover.html") is not none
+    expect ran.exit_code == 0 and ran.stdout.starts_with("Issued T-0002.")
+    expect ran.stderr.starts_with("submittals: warning: issued/T-0001/cover.html can't be read")
   })
 }
