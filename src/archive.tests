@@ -1,3 +1,4 @@
+import file_details
 import system { FakeDisk }
 import ./document { Document }
 import ./samples { contract, day, listed_at }
@@ -70,4 +71,26 @@ test "bundles go by their numbers, even past 9999, and other folders don't count
   }
 
   expect bundles_in("issued") == [2, 9999, 10_000]
+}
+
+test "whatever has become of a cover sheet, it's one warning, and the others are still checked" {
+  var book = Ledger.new()
+  for number in ["GA-1", "WP-1", "WP-2"] { stage_next(edit book, number, "{number}.pdf") }
+  _ = publish("p", book)
+  io.save("p/issued/T-0003/cover.html", "edited")
+
+  path: Path = if each(false, true) { "p/issued/T-0001/cover.html" } else { "p/issued/T-0001" }
+  fate = each("denied", "removed", "file", "folder", "broken link", "loop")
+  if fate != "denied" { io.remove_tree(path) }
+  match fate {
+    "denied" => Fs.denied = ["p/issued/T-0001/cover.html"]
+    "file" => io.save(path, "other")
+    "folder" => io.make_folders(path)
+    "broken link" => file_details.make_symlink("gone", path)
+    "loop" => file_details.make_symlink("../T-0001/cover.html", path)
+    else => {}
+  }
+
+  expect warnings_for(book).map(warning => copy warning.cut(' ').0)
+    == ["issued/T-0001/cover.html", "issued/T-0003/cover.html"]
 }
