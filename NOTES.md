@@ -28,7 +28,7 @@
 - `--reread` forgets the verdict and the comments of the last revision sent, and takes them from the sheets that are there. Earlier reviews are final.
 - Any mistake in any sheet stops the command before it changes anything, and all of the mistakes are listed.
 - reviews/ and answers.csv may be missing, and reviews/ may have subfolders. A file there that isn't .csv gets a warning, and hidden files and spreadsheets' lock files are passed over.
-- Warnings go to standard error, and leave the exit code at 0. A changed or missing cover sheet in issued/ is a warning, and is never overwritten.
+- Warnings go to standard error, and leave the exit code at 0. A changed, missing or unreadable cover sheet in issued/ is a warning, and is never overwritten.
 - Document numbers, revisions and comment numbers are read as capitals. Leading zeros don't matter in a revision or a comment number that's all digits, since spreadsheets drop them.
 - Names look alike if they differ only in invisible characters, in the kind of dash, or in the kind or number of spaces between words. Lookalikes are one step, one column or one revision, and a document's number that looks like another's is a mistake. A cell in which nothing shows is blank.
 - A document is known by its number, so under another number it's a new document. But it's a mistake to replace the number of one that has been sent with the same digits and other leading zeros.

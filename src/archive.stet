@@ -92,12 +92,19 @@ pub fn check_covers(folder: Path, book: Ledger, edit warnings: List<Text>) {
     path: Path = "{folder}/issued/{name}/cover.html"
     if staged.has(at + 1) {
       warnings.push("the run that issued {name} was cut short, and the next run will finish it")
-    } else if not io.exists(path) or io.read(path) != cover.bytes {
-      warnings.push(
-        "issued/{name}/cover.html was changed or removed: the command `cover` prints the original"
-      )
+    } else if damage_to(path, cover) is some(damage) {
+      warnings.push("issued/{name}/cover.html {damage}: the command `cover` prints the original")
     }
   }
+}
+
+// This doesn't fail, since the run may have issued a bundle that it has yet to announce.
+fn damage_to(path: Path, cover: Str) -> Text? {
+  is_intact = (io.exists(path) and io.read(path) == cover.bytes) catch e {
+    return "can't be read ({e.reason})"
+  }
+
+  if is_intact { none } else { "was changed or removed" }
 }
 
 fn bundles_in(parent: Path) -> List<Int> {
