@@ -386,3 +386,15 @@ test "an old cover sheet that can't be read doesn't hide a new bundle" with scen
     expect ran.stderr.starts_with("submittals: warning: issued/T-0001/cover.html can't be read")
   })
 }
+
+const unread_warning = "submittals: warning: reviews/r.xlsx wasn't read, since it isn't a .csv file"
+
+test "an answer to a comment in an unread sheet is refused, with the reason" with scenarios {
+  with_project(() => {
+    _ = on_day(1, "run p")
+    write_file("p/reviews/r.xlsx", "?")
+    answer_comment()
+    expect on_day(6, "run p")
+      == refusal("answers.csv, row 2: there's no comment 1 on GA-1 revision A\n{unread_warning}")
+  })
+}
