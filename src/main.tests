@@ -398,3 +398,16 @@ test "an answer to a comment in an unread sheet is refused, with the reason" wit
       == refusal("answers.csv, row 2: there's no comment 1 on GA-1 revision A\n{unread_warning}")
   })
 }
+
+test "a warning is given however the command ends" with scenarios {
+  with_project(() => {
+    first_round()
+    write_file("p/reviews/r.xlsx", "?")
+    exit_code = each(0, 1, 3)
+    if exit_code == 1 { write_file("p/steps.csv", "") }
+    if exit_code == 3 { main_host().edit_disk(disk => disk.denied.push("p/wp.pdf")) }
+
+    ran = on_day(6, each("run p", "report p", "history p GA-1"))
+    expect ran.exit_code == exit_code and ran.stderr.lines().last() == unread_warning
+  })
+}
