@@ -63,9 +63,8 @@ fn complain(messages: [Text]) {
   for message in messages { io.print_error("submittals: {report.one_line(message)}") }
 }
 
-fn main() -> u8 {
-  options = cli.read<Options>("submittals") catch e { return cli.report(e) }
-  var warnings = List<Text>()
+// Prints the command's output or its failure, and returns the exit code.
+fn respond(options: Options, edit warnings: List<Text>) -> u8 {
   output = execute(options, edit warnings) catch e {
     return match e {
       Refused(refused) => {
@@ -81,6 +80,13 @@ fn main() -> u8 {
     return io.report(3, "submittals: output was lost: {e}")
   }
 
-  complain(warnings.map(warning => "warning: {warning}"))
   0
+}
+
+fn main() -> u8 {
+  options = cli.read<Options>("submittals") catch e { return cli.report(e) }
+  var warnings = List<Text>()
+  exit_code = respond(options, edit warnings)
+  complain(warnings.map(warning => "warning: {warning}"))
+  exit_code
 }
