@@ -411,3 +411,16 @@ test "a warning is given however the command ends" with scenarios {
     expect ran.exit_code == exit_code and ran.stderr.lines().last() == unread_warning
   })
 }
+
+test "a rejected revision doesn't go out again when a spreadsheet changes its number"
+    with scenarios {
+  with_project(() => {
+    write_file("p/steps.csv", "step,start,document\n")
+    write_file("p/documents.csv", "{list_headings}100.10,Valve,A,pdf/ga.pdf\n")
+    _ = on_day(1, "run p")
+    write_file("p/reviews/1.csv", "{review_headings}100.10,A,2021-03-05,rejected,1,Too thin\n")
+    write_file("p/documents.csv", "{list_headings}100.1,Valve,A,pdf/ga.pdf\n")
+    expect on_day(6, "run p")
+      == refusal("documents.csv: the file of 100.1 was sent as 100.10, so list it as 100.10")
+  })
+}
