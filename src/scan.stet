@@ -3,7 +3,7 @@ import codec
 import io
 import sha256
 import time { Date }
-import ./document { Content }
+import ./document { Content, Document }
 import ./ledger { Ledger }
 import ./lists
 import ./project { Project }
@@ -44,6 +44,9 @@ pub fn read_project(
     if not listed.file.is_empty() { listed.content = content_of(path_in(folder, listed.file)) }
   }
 
+  problems.append(renumbered(documents, book))
+  if not problems.is_empty() { fail Refused { problems } }
+
   Project {
     today,
     contract: contract else panic("a missing contract is a problem"),
@@ -51,6 +54,23 @@ pub fn read_project(
     steps,
     book,
   }
+}
+
+// A new number that has the very file of one that has left the list is that document, changed by a
+// slip or a spreadsheet. It would go out again, without the answers to its comments.
+fn renumbered(documents: Map<Text, Document>, book: Ledger) -> List<Text> {
+  var unlisted_by_checksum = Map<Text, Text>()
+  for number, past in book.histories {
+    if documents.has(number) { continue }
+    for round in past.rounds { unlisted_by_checksum[round.sha256] = number }
+  }
+
+  documents.filter_map((number, listed) => {
+    if book.histories.has(number) { return none }
+    :present(checksum) = listed.content else return none
+    sent = try unlisted_by_checksum.get(checksum)
+    "documents.csv: the file of {number} was sent as {sent}, so list it as {sent}"
+  })
 }
 
 fn read_sheet(folder: Path, name: Str) -> Sheet {
