@@ -1,3 +1,4 @@
+import file_details
 import system { FakeDisk }
 import ./history { Verdict }
 import ./samples { day, review_of }
@@ -43,4 +44,22 @@ test "no change of number makes a new document of a file that was sent" (serial:
   }
 
   expect send(edit book, row) == []
+}
+
+test "two documents can't share a file under any of its names, but may each have a copy" {
+  Fs.ignores_case = true
+  Fs.files["p/pdf/ga.pdf"] = "valve".bytes
+  Fs.files["p/copy.pdf"] = "valve".bytes
+  file_details.make_symlink("pdf/ga.pdf", "p/soft.pdf")
+  file_details.make_symlink("pdf", "p/latest")
+  file_details.make_hard_link("p/pdf/ga.pdf", "p/hard.pdf")
+
+  rows = "GA-1,Valve,A,pdf/ga.pdf\nWP-1,Welding,A,"
+  name = each("soft.pdf", "latest/ga.pdf", "hard.pdf", "pdf/GA.PDF")
+  var book = Ledger.new()
+  expect scan_list(book, "{rows}{name}") fails Refused {
+    problems: ["documents.csv: WP-1 has the same file as GA-1"],
+  }
+
+  expect send(edit book, "{rows}copy.pdf") == ["GA-1", "WP-1"]
 }
