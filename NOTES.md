@@ -26,13 +26,13 @@
 - A comment may arrive late, on any revision that has a verdict. It holds the next revision, but doesn't undo an approval.
 - Once a run has recorded a review sheet, removing the sheet changes nothing. A sheet that contradicts the record is a mistake.
 - `--reread` forgets the verdict and the comments of the last revision sent, and takes them from the sheets that are there. Earlier reviews are final.
-- Any mistake in any sheet stops the command before it changes anything, and all of the mistakes are listed.
+- Any mistake in any sheet stops the command before it changes anything, and all of the mistakes are listed. Those that take a look at the documents' files are listed once the rest are mended.
 - reviews/ and answers.csv may be missing, and reviews/ may have subfolders. A file there that isn't .csv gets a warning, and hidden files and spreadsheets' lock files are passed over.
 - Warnings go to standard error, and leave the exit code at 0. A changed, missing or unreadable cover sheet in issued/ is a warning, and is never overwritten.
 - Document numbers, revisions and comment numbers are read as capitals. Leading zeros don't matter in a revision or a comment number that's all digits, since spreadsheets drop them.
 - Names look alike if they differ only in invisible characters, in the kind of dash, or in the kind or number of spaces between words. Lookalikes are one step, one column or one revision, and a document's number that looks like another's is a mistake. A cell in which nothing shows is blank.
 - A document is known by its number, so under another number it's a new document. But it's a mistake to replace the number of one that has been sent with the same digits and other leading zeros, or with any number while its file is one that was sent. To renumber it on purpose, keep the old number on the list, with no file, until the new one has gone out.
-- A document's file is inside the project's folder, and isn't another document's.
+- A document's file is inside the project's folder, and isn't another document's, even through a link. A copy is allowed.
 - A document that's taken off the list stays in the report's days, which go on being counted.
 - Among documents with the same slack, the one that has waited longer is chased first, and then the one that blocks more steps. Those that block no step come last.
 - The blank review sheet has semicolons, for a spreadsheet that's set to Norwegian.

@@ -44,6 +44,7 @@ pub fn read_project(
     if not listed.file.is_empty() { listed.content = content_of(path_in(folder, listed.file)) }
   }
 
+  problems.append(shared_files(folder, documents))
   problems.append(renumbered(documents, book))
   if not problems.is_empty() { fail Refused { problems } }
 
@@ -54,6 +55,22 @@ pub fn read_project(
     steps,
     book,
   }
+}
+
+// Two paths can lead to one file, through a link or on a disk that ignores capitals. The checksum
+// is compared too, since some network disks give all of their files the same identity.
+fn shared_files(folder: Path, documents: Map<Text, Document>) -> List<Text> {
+  var owners = Map<(Int, Int, Text), Text>(), problems = List<Text>()
+  for number, listed in documents {
+    :present(checksum) = listed.content else continue
+    stat = io.open(path_in(folder, listed.file)).stat()
+    owner = owners.get_or_insert((stat.device, stat.inode, checksum), number)
+    if owner != number {
+      problems.push("documents.csv: {number} has the same file as {owner}")
+    }
+  }
+
+  problems
 }
 
 // A new number that has the very file of one that has left the list is that document, changed by a
