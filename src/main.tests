@@ -424,3 +424,28 @@ test "a rejected revision doesn't go out again when a spreadsheet changes its nu
       == refusal("documents.csv: the file of 100.1 was sent as 100.10, so list it as 100.10")
   })
 }
+
+test "correcting a date doesn't send a revision past a comment whose sheet is gone" with scenarios {
+  with_project(() => {
+    first_round()
+    _ = on_day(6, "run p")
+    list_revision_b()
+    remove_file("p/reviews/1.csv")
+    write_file("p/reviews/2.csv", "{review_headings}GA-1,A,2021-03-04,rejected,,\n")
+
+    ran = on_day(7, "run p --reread GA-1")
+    expect read_file("p/issued/T-0002/cover.html") is none
+    expect ran.stdout.starts_with("No new bundle is issued, since --reread dropped comments.")
+    expect ran.stderr
+      == "submittals: warning: --reread drops comment 1 on GA-1 revision A: Too thin\n"
+
+    // The user puts the comment back, or else meant to drop it.
+    is_put_back = each(false, true)
+    if is_put_back {
+      write_file("p/reviews/3.csv", "{review_headings}GA-1,A,,,1,Too thin\n")
+    }
+
+    expect on_day(7, "run p").stdout
+      .starts_with(if is_put_back { "Nothing is ready" } else { "Issued T-0002." })
+  })
+}
