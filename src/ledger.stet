@@ -33,6 +33,15 @@ pub spec fn remembers_all_but(was: Ledger, now: Ledger, reread: [Text]) -> Bool 
   }
 }
 
+// Every comment is still there, word for word.
+pub spec fn keeps_comments(was: Ledger, now: Ledger) -> Bool {
+  every number, past in was.histories {
+    every comment in past.comments {
+      now.histories.get(number) is some(later) and later.comments.has(comment)
+    }
+  }
+}
+
 pub fn Ledger.new() -> Ledger { Ledger { histories: Map(), covers: [] } }
 
 pub fn Ledger.history_of(self, number: Str) -> History {

@@ -20,6 +20,12 @@ claim before archive.save(_, now) {
   last archive.load returned was and ledger.remembers_all_but(was, now, was.histories.keys())
 }
 
+// No command both drops a comment and issues a bundle, which might have had to answer it.
+claim before archive.save(_, now) {
+  last archive.load returned was
+    and (now.covers.size == was.covers.size or ledger.keeps_comments(was, now))
+}
+
 claim never uses files except [files.read, io.lock, archive.stage, archive.save, archive.publish]
 
 // Tracks the documents that a customer has to approve, and bundles the next submission.
