@@ -38,23 +38,32 @@ pub fn run(folder: Path, request: Request, edit warnings: List<Text>) -> Text {
   claim before archive.publish(_, book) { archive.save(book: book) returned _ }
 
   _lock = io.lock("{folder}/")
-  var state = read_project(folder, archive.load(folder), request, edit warnings)
-  if state.book.issue(state.contract, state.documents.values(), state.today) is some(issued) {
+  saved = archive.load(folder)
+  var state = read_project(folder, saved, request, edit warnings)
+
+  // A comment may have gone only because its sheet has, so the user gets a run to put it back.
+  may_issue = ledger.dropped_comments(saved, state.book).is_empty()
+  if may_issue
+      and state.book.issue(state.contract, state.documents.values(), state.today) is some(issued) {
     archive.stage(folder, issued, state.book.covers[issued.number - 1])
   }
 
   archive.save(folder, state.book)
   published = archive.publish(folder, state.book)
   archive.check_covers(folder, state.book, edit warnings)
-  "{announce(published, state.book.covers.size)}\n{report.status(state)}"
+  "{announce(published, state.book.covers.size, may_issue)}\n{report.status(state)}"
 }
 
-fn announce(published: [Text], latest: Size) -> Text {
-  if not published.is_empty() {
-    return published
-      .map(name => "Issued {name}. Send the folder issued/{name} to the customer.\n")
-      .join("")
+fn announce(published: [Text], latest: Size, may_issue: Bool) -> Text {
+  news = published
+    .map(name => "Issued {name}. Send the folder issued/{name} to the customer.\n")
+    .join("")
+  if not may_issue {
+    return "{news}No new bundle is issued, since --reread dropped comments. "
+      + "Put back any that still stand, and run again.\n"
   }
+
+  if not published.is_empty() { return news }
 
   // The run that issued the latest bundle may have been stopped before it could say so.
   reminder: Text = if latest > 0 { " The latest is issued/{transmittal.name(latest)}." } else { "" }
@@ -93,18 +102,25 @@ fn inspect(folder: Path, request: Request, edit warnings: List<Text>) -> Project
 
 fn read_project(
   folder: Path,
-  take book: Ledger,
+  saved: Ledger,
   request: Request,
   edit warnings: List<Text>,
 ) -> Project {
-  claim if succeeds { result.book.covers == old book.covers }
+  claim if succeeds { result.book.covers == saved.covers }
   claim if succeeds {
-    ledger.remembers_all_but(old book, result.book, request.reread.map(name => sheet.to_code(name)))
+    ledger.remembers_all_but(saved, result.book, request.reread.map(name => sheet.to_code(name)))
   }
 
+  var book = saved
   for number in request.reread {
     if not book.forget_latest_review(sheet.to_code(number)) { fail never_sent(number) }
   }
 
-  scan.read_project(folder, book, request.today, edit warnings)
+  state = scan.read_project(folder, book, request.today, edit warnings)
+  for (number, comment) in ledger.dropped_comments(saved, state.book) {
+    subject = "comment {comment.id.number} on {number} revision {comment.id.revision}"
+    warnings.push("--reread drops {subject}: {comment.text}")
+  }
+
+  state
 }

@@ -42,6 +42,18 @@ pub spec fn keeps_comments(was: Ledger, now: Ledger) -> Bool {
   }
 }
 
+// The comments that have gone or changed, each with its document's number.
+pub fn dropped_comments(was: Ledger, now: Ledger) -> List<(Text, Comment)> {
+  claim result.is_empty() == keeps_comments(was, now)
+
+  was.histories.keys().flat_map(number => {
+    kept = now.history_of(number).comments
+    was.history_of(number).comments
+      .filter(comment => not kept.has(comment))
+      .map(comment => (copy number, copy comment))
+  })
+}
+
 pub fn Ledger.new() -> Ledger { Ledger { histories: Map(), covers: [] } }
 
 pub fn Ledger.history_of(self, number: Str) -> History {

@@ -189,12 +189,21 @@ fn Story.compare(edit self, verb: Str, reread: Int? = none) {
     return @compare(verb, reread)
   }
 
+  var dropped = ""
+  for at, drawing in @drawings {
+    for label, text in drawing.comments {
+      if informed[at].comments.get(label) == text { continue }
+      subject = "comment {label.number} on {drawing.name} revision {label.revision}"
+      dropped.add("submittals: warning: --reread drops {subject}: {text}\n")
+    }
+  }
+
   ran = run_command(command)
-  expect ran.exit_code == 0 and ran.stderr == ""
+  expect ran.exit_code == 0 and ran.stderr == dropped
   var sent = List<Drawing>()
   if verb == "run" {
     for edit drawing in informed {
-      if drawing.send(@covers.size + 1) { sent.push(copy drawing) }
+      if dropped.is_empty() and drawing.send(@covers.size + 1) { sent.push(copy drawing) }
     }
 
     @drawings = copy informed
