@@ -29,6 +29,13 @@ pub fn run(folder: Path, request: Request, edit warnings: List<Text>) -> Text {
       }
   }
 
+  // The bundle is chosen from the whole list, and has the run's date.
+  claim before Ledger.issue(_, _, documents, date) {
+    last read_project returned scanned
+      and documents == scanned.documents.values()
+      and date == request.today
+  }
+
   // What's staged is the bundle that the ledger has entered.
   claim before archive.stage(_, staged, _) {
     last Ledger.issue returned some(issued) and issued == staged
@@ -106,7 +113,10 @@ fn read_project(
   request: Request,
   edit warnings: List<Text>,
 ) -> Project {
-  claim if succeeds { result.book.covers == saved.covers }
+  claim if succeeds {
+    result.book.covers == saved.covers and result.today == request.today
+  }
+
   claim if succeeds {
     ledger.remembers_all_but(saved, result.book, request.reread.map(name => sheet.to_code(name)))
   }

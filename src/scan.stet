@@ -21,7 +21,10 @@ pub fn read_project(
   today: Date,
   edit warnings: List<Text>,
 ) -> Project {
-  claim if succeeds { result.book.covers == old book.covers }
+  claim if succeeds {
+    result.book.covers == old book.covers and result.today == today
+  }
+
   claim if succeeds { ledger.remembers_all(old book, result.book) }
   claim if succeeds { project.is_by_number(result.documents) }
 
