@@ -5,6 +5,11 @@
 - **Does an approval that comes with comments release manufacturing?** Here it does, and its comments have to be answered before any later revision goes out. If the customer wants to see the document again first, the verdict has to be `rejected`.
 - **May a new revision overtake one that the customer still has?** Here it waits, since comments may be on their way. To take a revision back, enter the verdict `withdrawn` for it.
 - **Calendar days or working days?** Calendar days, since the spec charges every day.
+- **Should comments follow a document that's renumbered?** Here they don't. If its number and its file both change, it's a new document and goes out at once, and the old number's open comments show only in `history`. The alternative is a column in the list for the former number.
+- **Should a review that can't be read stop the run?** Here a file in reviews/ that isn't .csv gets a warning, and the bundle is issued, though the file may hold comments. The alternative is to refuse, and then marked-up PDFs can't be kept there.
+- **May `--reread` drop a comment that has no answer?** Here it may, so that one entered by mistake can be removed, and the run after it can then bundle the revision. The alternative is that every recorded comment needs an answer, even if that's "entered by mistake".
+- **May a run be dated in the past?** Here it may, back to the last submission or return. That dates its cover sheet too, and charges the days since to the customer. The alternative is to allow `--today` only for reports.
+- **Does a changed review_days apply to a revision that the customer already has?** Here it does, so the report can call a review overdue that its cover sheet doesn't. The alternative is to go by the cover sheet, and then an agreed extension can't be entered.
 
 ## Rules that must always hold
 1. An approval counts only for the revision that the customer reviewed.
@@ -27,8 +32,9 @@
 - Once a run has recorded a review sheet, removing the sheet changes nothing. A sheet that contradicts the record is a mistake.
 - `--reread` forgets the verdict and the comments of the last revision sent, and takes them from the sheets that are there. Earlier reviews are final. Each comment that it drops or rewords gets a warning, and then that run issues no bundle.
 - Any mistake in any sheet stops the command before it changes anything, and all of the mistakes are listed. Those that take a look at the documents' files are listed once the rest are mended.
+- No two columns of a sheet may have the same heading, even if they aren't read.
 - reviews/ and answers.csv may be missing, and reviews/ may have subfolders. A file there that isn't .csv gets a warning, and hidden files and spreadsheets' lock files are passed over.
-- Warnings go to standard error, and leave the exit code at 0. A changed, missing or unreadable cover sheet in issued/ is a warning, and is never overwritten.
+- Warnings go to standard error, and leave the exit code at 0. A changed, missing or unreadable cover sheet in issued/ is a warning, and is never overwritten. The other files there aren't checked again.
 - Document numbers, revisions and comment numbers are read as capitals. Leading zeros don't matter in a revision or a comment number that's all digits, since spreadsheets drop them.
 - Names look alike if they differ only in invisible characters, in the kind of dash, or in the kind or number of spaces between words. Lookalikes are one step, one column or one revision, and a document's number that looks like another's is a mistake. A cell in which nothing shows is blank.
 - A document is known by its number, so under another number it's a new document. But it's a mistake to replace the number of one that has been sent with the same digits and other leading zeros, or with any number while its file is one that was sent. To renumber it on purpose, keep the old number on the list, with no file, until the new one has gone out.

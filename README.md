@@ -10,7 +10,7 @@ Build it with `stet build`, which writes tmp/main. Copy that to your PATH as `su
 | `submittals history FOLDER DOCUMENT` | Shows one document's revisions, days, comments and answers |
 | `submittals cover FOLDER NUMBER` | Prints a cover sheet exactly as it was issued |
 
-`--today DATE` acts as on another day. To correct a review that a run has recorded, mend its sheet and run once with `--reread DOCUMENT`. The exit code is 1 for a mistake in the project, 2 for a wrong command line or time zone, and 3 if a file can't be read or written.
+`--today DATE` acts as on another day. To correct a review that a run has recorded, mend its sheet and run once with `--reread DOCUMENT`. If that drops a comment, the run names it and leaves the bundle for the next run. The exit code is 1 for a mistake in the project, 2 for a wrong command line or time zone, and 3 if a file can't be read or written.
 
 ## Try it
 ```sh
@@ -63,10 +63,10 @@ The proofs are about the ledger, and about what's decided from the sheets once t
 - **Approval.** A document counts as approved exactly when the last revision in its history was approved, is the one listed, and has the checksum of the file. A step is released exactly when all of its documents are approved.
 - **Reviews.** The ledger accepts a verdict exactly when its revision had been sent by then and has no other verdict. It accepts a comment exactly when its revision has a verdict and no other comment with that number. Entering a row's verdict or comment puts it under the document and revision that the row names, and changes nothing else. That every row of every sheet is entered, or else reported as a mistake, is only tested.
 - **Comments.** A recorded comment closes exactly when the customer approves a revision that went out with an answer to that very comment. Every bundled revision carries the supplier's answer to each recorded comment that's open. Matching the rows of answers.csv to the comments is only tested.
-- **Bundles.** A bundle holds all of the eligible revisions and no others. Each is entered under its own document with its revision, checksum, answers, transmittal and date, and the other documents are left alone. The ledger never has a document's revision as sent twice. That `a` is revision `A` and `1` is `01` is only tested.
-- **Memory.** No command saves a ledger in which a submission, a verdict or a comment has changed or gone. The one exception is `--reread`, which can only remove or replace the verdict and the comments of the last revision sent of a document that it names.
+- **Bundles.** A bundle holds all of the eligible revisions and no others. Each is entered under its own document with its revision, checksum, answers, transmittal and date, and the other documents are left alone. The ledger never has a document's revision as sent twice. That `a` is revision `A`, that `1` is `01`, and that a lookalike or a changed number is noticed, is only tested.
+- **Memory.** No command saves a ledger in which a submission, a verdict or a comment has changed or gone. The one exception is `--reread`, which can only remove or replace the verdict and the comments of the last revision sent of a document that it names. No run both drops or rewords a comment and issues a new bundle.
 - **Days.** Each side's total is the number of days that ended with the document in its hands. From first submission to first approval, or to today if there's none, the two totals add up to all of the days.
-- **Cover sheets.** No command saves a ledger in which an issued cover sheet has changed, gone or moved to another number, and each bundle takes the ledger's next number. A run saves a new cover sheet only after staging its bundle with that same sheet, and moves a bundle into issued/ only after saving the ledger. What the staging and saving write to the disk is only tested.
+- **Cover sheets.** No command saves a ledger in which an issued cover sheet has changed, gone or moved to another number, and each bundle takes the ledger's next number. A run saves a new cover sheet only after staging its bundle with that same sheet, and moves a bundle into issued/ only after saving the ledger. What the staging and saving write to the disk, and which staged bundles are moved, is only tested.
 - **Chasing.** The list has every listed document that isn't approved and none that is, in order of slack, then of waiting, then of the steps blocked. Working out those three numbers is only tested.
 
 **Checked on every run:** that each copy in a new bundle matches the checksum on its cover, that the cover sheets in issued/ match the ledger's, and that issued/ has no bundle that the ledger lacks. A run would also stop before saving, rather than bundle a document twice or date a submission before the last return.
