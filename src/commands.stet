@@ -123,6 +123,9 @@ fn read_project(
 
   var book = saved
   for number in request.reread {
+    // Without this, the claim above takes a long search.
+    invariant ledger.remembers_all_but(saved, book, request.reread.map(name => sheet.to_code(name)))
+
     if not book.forget_latest_review(sheet.to_code(number)) { fail never_sent(number) }
   }
 
