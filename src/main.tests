@@ -449,3 +449,13 @@ test "correcting a date doesn't send a revision past a comment whose sheet is go
       .starts_with(if is_put_back { "Nothing is ready" } else { "Issued T-0002." })
   })
 }
+
+test "a lookup that hasn't found an answer doesn't let a revision out" with scenarios {
+  with_project(() => {
+    first_round()
+    list_revision_b()
+    write_file("p/answers.csv", "document,revision,comment_no,answer\nGA-1,A,1,#N/A\n")
+    held = on_day(6, "run p").stdout
+    expect held.starts_with("Nothing is ready") and held.contains("UNANSWERED  Too thin")
+  })
+}
