@@ -1,5 +1,14 @@
 // A document on the list, and where it stands: approved, with the customer, or with the supplier.
+import unicode
 import ./history { Answer, Comment, CommentId, History, Reply }
+import ./looks { as_seen }
+
+// A single word that begins with # and then a letter, such as #N/A, or #I/T in Norwegian.
+pub fn is_spreadsheet_error(text: Str) -> Bool {
+  seen = as_seen(text)
+  rest = seen.strip_prefix("#") else return false
+  not rest.has(' ') and rest.char_list().first() is some(first) and unicode.is_letter(first)
+}
 
 // What was found in the file that the list names.
 pub type Content = not_named | missing | empty | present(sha256: Text)

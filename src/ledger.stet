@@ -197,6 +197,13 @@ pub fn Ledger.issue(
     }
   }
 
+  // Nor does a spreadsheet's error go out as an answer.
+  claim if result is some(issued) {
+    every item in issued.items {
+      item.replies.all(reply => not document.is_spreadsheet_error(reply.answer))
+    }
+  }
+
   // Only eligible revisions are bundled, as they're listed.
   claim if result is some(issued) {
     every item in issued.items {

@@ -71,6 +71,26 @@ test "an answer has to say something, about a comment that was made" {
     == ["x.csv, row 3: comment 1 on GA-1 revision A is answered twice"]
 }
 
+test "a spreadsheet's error is a blank answer, in any language" (rest: Text) {
+  word = "#{each("N", "i", "Ø", "Н", "名")}{unicode.words(rest).join("")}"
+  row = "GA-1,A,1,\"{word.replace("\"", "\"\"")}\""
+  expect answers_in(row) == []
+  expect answers_in("{row}\nGA-1,A,1,Done\n{row}") == ["Done"]
+}
+
+test "nothing unseen turns a spreadsheet's error into an answer" {
+  for error in ["#N/A", "#I/T", "#REF!", "#DIV/0!", "#NAVN?"] {
+    for mark in samples.unseen {
+      expect answers_in("GA-1,A,1,{mark} #{mark}{error[1..]}\u{a0}{mark}") == []
+    }
+  }
+}
+
+test "an answer may resemble a spreadsheet's error" {
+  answer = each("N/A", "#3", "#B2 is corrected", "#B2\u{a0}moved", "#B2\nmoved", "See #A", "#")
+  expect answers_in("GA-1,A,1,\"{answer}\"") == [answer]
+}
+
 // Returns the problems, or else the steps.
 fn steps_in(rows: Str) -> List<Text> {
   var problems = List<Text>()
