@@ -10,6 +10,7 @@
 7. A run that is cut short issues a whole bundle or none.
 8. A review is never called overdue before the period on its cover sheet has run out. The exception is a revision that was sent before the ledger kept that period, which has the list's.
 9. The report shows every recorded comment that is open and unanswered.
+10. A revision is never bundled on the strength of a spreadsheet's error.
 
 ## Other rules
 - Days are calendar days. A day belongs to whoever holds the document when it ends. So the day of sending is the customer's, the day of return is the supplier's, and today isn't charged yet. A bundle counts as sent on the day of its run.
@@ -24,6 +25,7 @@
 - Revisions have no order of their own: any name that hasn't been sent is new.
 - A revision is held if its file is missing, is empty, or is the same as an earlier revision's.
 - A comment is open until the customer approves a revision that went out with its answer. Until then, every cover sheet for that document repeats both.
+- A spreadsheet's error that's already on an issued cover sheet stays in the history as that revision's answer, so approving that revision closes the comment.
 - A comment may arrive late, on any revision that has a verdict. It holds the next revision, but doesn't undo an approval.
 - Once a run has recorded a review sheet, removing the sheet changes nothing. A sheet that contradicts the record is a mistake.
 - `--reread` forgets the verdict and the comments of the last revision sent, and takes them from the sheets that are there. Earlier reviews are final. It may drop a comment that has no answer. Each comment that it drops or rewords gets a warning, and then that run issues no bundle.

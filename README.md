@@ -55,6 +55,8 @@ Sheets are CSV in UTF-8, with commas or semicolons, and may have other columns t
 | reviews/*.csv | document, revision, returned, verdict, comment_no, comment | The verdict is `approved`, `rejected` or `withdrawn`. Further comments get a row each |
 | answers.csv | document, revision, comment_no, answer | The revision is the one that was commented on. Keep each answer until it's approved |
 
+An answer that is a single word, beginning with `#` and then a letter, is a spreadsheet's error and counts as a blank answer. So `#N/A`, `#I/T`, `#REF!`, `#DIV/0!` and `#NAVN?` answer nothing, while `N/A`, `#3` and `#B2 is corrected` are answers.
+
 The program keeps ledger.json, which is its memory, and issued/, which has a folder to send for each transmittal: cover.html, copies of the files and a blank review sheet. Back them up together, and don't edit them.
 
 ## What's proved
@@ -62,7 +64,7 @@ The proofs are about the ledger, and about what's decided from the sheets once t
 
 - **Approval.** A document counts as approved exactly when the last revision in its history was approved, is the one listed, and has the checksum of the file. A step is released exactly when all of its documents are approved.
 - **Reviews.** The ledger accepts a verdict exactly when its revision had been sent by then and has no other verdict. It accepts a comment exactly when its revision has a verdict and no other comment with that number. Entering a row's verdict or comment puts it under the document and revision that the row names, and changes nothing else. That every row of every sheet is entered, or else reported as a mistake, is only tested.
-- **Comments.** A recorded comment closes exactly when the customer approves a revision that went out with an answer to that very comment. Every bundled revision carries the supplier's answer to each recorded comment that's open. Matching the rows of answers.csv to the comments is only tested.
+- **Comments.** A recorded comment closes exactly when the customer approves a revision that went out with an answer to that very comment. Every bundled revision carries the supplier's answer to each recorded comment that's open, and none of those answers is one that the program recognizes as a spreadsheet's error. Recognizing one, and matching the rows of answers.csv to the comments, are only tested.
 - **Bundles.** A bundle holds all of the eligible revisions and no others. Each is entered under its own document with its revision, checksum, answers, transmittal and date, and the other documents are left alone. The ledger never has a document's revision as sent twice. That `a` is revision `A`, that `1` is `01`, and that a lookalike or a changed number is noticed, is only tested.
 - **Memory.** No command saves a ledger in which a submission, a verdict or a comment has changed or gone. The one exception is `--reread`, which can only remove or replace the verdict and the comments of the last revision sent of a document that it names. No run both drops or rewords a comment and issues a new bundle.
 - **Days.** Each side's total is the number of days that ended with the document in its hands. From first submission to first approval, or to today if there's none, the two totals add up to all of the days.

@@ -1,13 +1,16 @@
 // A document on the list, and where it stands: approved, with the customer, or with the supplier.
 import unicode
-import ./history { Answer, Comment, CommentId, History, Reply }
-import ./looks { as_seen }
+import ./history { Comment, CommentId, History, Reply }
+import ./looks { is_visible }
+
+pub type Answer = Text where not it.is_empty() and not is_spreadsheet_error(it)
 
 // A single word that begins with # and then a letter, such as #N/A, or #I/T in Norwegian.
 pub fn is_spreadsheet_error(text: Str) -> Bool {
-  seen = as_seen(text)
-  rest = seen.strip_prefix("#") else return false
-  not rest.has(' ') and rest.char_list().first() is some(first) and unicode.is_letter(first)
+  rest = unicode.trim_where(text, char => not is_visible(char)).strip_prefix("#") else return false
+  rest.chars.first_where(char => is_visible(char)) is some(first)
+    and unicode.is_letter(first)
+    and not rest.chars.any(char => char.is_space())
 }
 
 // What was found in the file that the list names.
@@ -51,8 +54,10 @@ pub fn Document.replies(self, past: History) -> List<Reply> {
     past.comments.has(reply.comment)
       and not history.is_settled(past, reply.comment)
       and @answers.get(reply.comment.id) == reply.answer
+      and not is_spreadsheet_error(reply.answer)
   }
 
+  prove every _, answer in @answers { not is_spreadsheet_error(answer) }
   past.open_comments()
     .filter_map(comment => Reply { comment, answer: try @answers.get(comment.id) })
 }

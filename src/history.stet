@@ -12,8 +12,9 @@ pub data Review { returned: Date, verdict: Verdict }
 pub data CommentId { revision: Text, number: Text }
 pub data Comment { id: CommentId, text: Text }
 
-pub type Answer = Text where not it.is_empty()
-pub data Reply { comment: Comment, answer: Answer }
+// This is looser than document.Answer, since an older ledger may have a spreadsheet's error here.
+pub type IssuedAnswer = Text where not it.is_empty()
+pub data Reply { comment: Comment, answer: IssuedAnswer }
 
 // One revision's trip to the customer and back.
 pub data Round {

@@ -1,8 +1,8 @@
 // Reads the sheets that the supplier keeps. What these functions return is complete only if they
 // add nothing to `problems`.
 import unicode
-import ./document { Document }
-import ./history { Answer, plain_code }
+import ./document { Answer, Document }
+import ./history { plain_code }
 import ./ledger { Ledger }
 import ./looks { as_seen }
 import ./project { Step }
@@ -94,7 +94,7 @@ fn review_days_in(row: Row) -> u16 {
   fail Invalid { message: "review_days has to be a whole number from 0 to {u16.max_value()}" }
 }
 
-// Gives each document its answers. A row whose answer is blank answers nothing.
+// Gives each document its answers. A blank or a spreadsheet's error answers nothing.
 pub fn read_answers(
   source: Sheet,
   book: Ledger,

@@ -459,3 +459,32 @@ test "a lookup that hasn't found an answer doesn't let a revision out" with scen
     expect held.starts_with("Nothing is ready") and held.contains("UNANSWERED  Too thin")
   })
 }
+
+// An earlier release sent GA-1 revision B on day 8, with #N/A for an answer.
+fn write_older_ledger() {
+  comment = `{"id": {"revision": "A", "number": "1"}, "text": "Too thin.\r\nToo long."}`
+  write_file(
+    "p/ledger.json",
+    [
+      `{"histories": {"GA-1": {"rounds": [`,
+      `{"revision": "A", "sha256": "a", "transmittal": 1, "sent": "2021-03-01", "replies": [],`,
+      `"review": {"returned": "2021-03-05", "verdict": "rejected"}},`,
+      `{"revision": "B", "sha256": "b", "transmittal": 2, "sent": "2021-03-08",`,
+      `"replies": [{"comment": COMMENT, "answer": "#N/A"}]}],`,
+      `"comments": [COMMENT]}}, "covers": ["cover 1", "cover 2"]}`,
+    ].join("").replace("COMMENT", comment),
+  )
+  for number in 1..=2 {
+    write_file("p/issued/T-000{number}/cover.html", "cover {number}")
+  }
+
+  list_revision_b()
+}
+
+test "a spreadsheet's error that has been issued stays as it is" with scenarios {
+  with_project(() => {
+    write_older_ledger()
+    expect on_day(9, "run p").stdout.starts_with("Issued T-0003.")
+    expect on_day(9, "history p GA-1").stdout.ends_with("Answer with rev B: #N/A\n")
+  })
+}

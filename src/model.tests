@@ -66,12 +66,17 @@ pub fn Drawing.open_comments(self) -> List<Label> {
   @comments.keys().filter(label => not closed.has(label))
 }
 
+pub fn Drawing.is_answered(self, label: Label) -> Bool {
+  cell = @answers.get(label) else return false
+  not (cell.words().count() == 1 and cell.bytes is ['#', second, ..] and second.is_letter())
+}
+
 // Sends the listed revision if it may go, and says whether it did.
 pub fn Drawing.send(edit self, bundle: Int) -> Bool {
   file = @file else return false
   if file.is_empty() or @holder() == :customer { return false }
   if @trips.any(trip => trip.revision == @listed or trip.file == file) { return false }
-  if not @open_comments().all(label => @answers.has(label)) { return false }
+  if not @open_comments().all(label => @is_answered(label)) { return false }
 
   answered = Map.of(@open_comments(), label => (label, copy @answers[label]))
   @trips.push(Trip { revision: @listed, file, sent: @today(), bundle, answered, decision: none })

@@ -20,6 +20,7 @@ table Event        | weight: Int {
   comment          | 4
   comment_on_older | 2
   answer           | 5
+  look_up_answer   | 2
   remove_answer    | 1
   remove_sheet     | 3
   reread           | 1
@@ -67,6 +68,9 @@ fn Story.play(edit self, event: Event, at: Int) {
     }
     :answer => for label in drawing.open_comments() {
       if @rng.below(4) > 0 { drawing.answers[label] = "Because of {@serial}" }
+    }
+    :look_up_answer => if @rng.choice(drawing.open_comments()) is some(label) {
+      drawing.answers[label] = ["#N/A", "#REF!", "#3", "#B2 is corrected"][@rng.below(4)]
     }
     :remove_answer => if @rng.choice(drawing.answers.keys()) is some(label) {
       _ = drawing.answers.swap_remove(label)
@@ -289,7 +293,7 @@ fn compare_report(report: Str, drawings: [Drawing]) {
 
   expect rows_under(report, "OPEN COMMENTS")
     == drawings.flat_map(each => each.open_comments().map(label => {
-      state = if each.answers.has(label) { "answered" } else { "UNANSWERED" }
+      state = if each.is_answered(label) { "answered" } else { "UNANSWERED" }
       "{each.name} {label.revision} {label.number} {state} {each.comments[label]}"
     }))
 

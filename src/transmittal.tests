@@ -1,7 +1,7 @@
-import ./history { Answer, Comment, CommentId }
+import ./history { Comment, CommentId, IssuedAnswer }
 import ./samples { cells_of, contract, day }
 
-fn reply_to(revision: Str, number: Str, text: Str, answer: Answer) -> Reply {
+fn reply_to(revision: Str, number: Str, text: Str, answer: IssuedAnswer) -> Reply {
   Reply { comment: Comment { id: CommentId { revision, number }, text }, answer }
 }
 
