@@ -488,3 +488,14 @@ test "a spreadsheet's error that has been issued stays as it is" with scenarios 
     expect on_day(9, "history p GA-1").stdout.ends_with("Answer with rev B: #N/A\n")
   })
 }
+
+test "a review sheet can be saved again with Windows line endings" with scenarios {
+  with_project(() => {
+    _ = on_day(1, "run p")
+    review = "{review_headings}GA-1,A,2021-03-05,rejected,1,\"Too thin.\nToo long.\"\n"
+    write_file("p/reviews/1.csv", review)
+    before = on_day(6, "run p")
+    write_file("p/reviews/1.csv", review.replace("\n", "\r\n"))
+    expect before.exit_code == 0 and on_day(6, "run p") == before
+  })
+}
