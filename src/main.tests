@@ -499,3 +499,28 @@ test "a review sheet can be saved again with Windows line endings" with scenario
     expect before.exit_code == 0 and on_day(6, "run p") == before
   })
 }
+
+test "an older ledger's comment is the same with any kind of line break" with scenarios {
+  with_project(() => {
+    write_older_ledger()
+    before = on_day(9, "report p")
+    comment = "Too thin.{each("\n", "\r\n", "\r")}Too long."
+    write_file("p/reviews/1.csv", "{review_headings}GA-1,A,,,1,\"{comment}\"\n")
+    expect before.exit_code == 0 and on_day(9, "report p") == before
+  })
+}
+
+test "--reread doesn't take another kind of line break for a rewording" with scenarios {
+  with_project(() => {
+    _ = on_day(1, "run p")
+    review = "{review_headings}GA-1,A,2021-03-05,rejected,1,\"Too thin.|Too long.\"\n"
+    write_file("p/reviews/1.csv", review.replace("|", each("\n", "\r\n", "\r")))
+    _ = on_day(6, "run p")
+
+    write_file("p/reviews/1.csv", review.replace("|", each("\n", "\r\n", "\r")))
+    list_revision_b()
+    answer_comment()
+    ran = on_day(7, "run p --reread GA-1")
+    expect ran.stdout.starts_with("Issued T-0002.") and ran.stderr == ""
+  })
+}

@@ -135,5 +135,13 @@ fn Drawing.learn_verdict(edit self, revision: Int, decision: Decision) -> Bool {
 
 fn Drawing.learn_comment(edit self, label: Label, text: Str) -> Bool {
   @trips.any(trip => trip.revision == label.revision and trip.decision is not none)
-    and @comments.get_or_insert(label, text) == text
+    and lines_of(@comments.get_or_insert(label, text)) == lines_of(text)
+}
+
+// A comment is its lines, whatever ends them.
+pub fn lines_of(text: Str) -> List<Text> {
+  text.split_text("\r\n")
+    .list()
+    .flat_map(part => part.split('\r').list())
+    .flat_map(part => part.split('\n').map(line => "{line}"))
 }

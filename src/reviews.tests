@@ -60,6 +60,22 @@ test "each mistake in a review sheet is named" {
     == "GA-1 revision A already has another comment with this number: Too thin {advice}"
 }
 
+test "a comment is the same with any kind of line break, but not with other lines" {
+  var book = ledger_after_sending("A")
+  (first, later) = (each("\n", "\r\n", "\r"), each("\n", "\r\n", "\r"))
+  row = "GA-1,A,2021-03-05,rejected,1,"
+  expect scan(edit book, ["{row}\"a{first}b{first}{first}c\""]) == []
+
+  recorded = copy book
+  expect scan(edit book, ["{row}\"a{each(first, later)}b{later}{later}c\""]) == []
+  for other in ["a|b|c", "a|b|||c", "a b||c", "ab||c", "a |b||c", "a|b||C"] {
+    expect scan(edit book, ["{row}\"{other.replace("|", later)}\""]) is [problem]
+      and problem.contains("already has another comment")
+  }
+
+  expect book == recorded
+}
+
 test "the blank sheet asks about each revision that was sent" {
   var book = Ledger.new()
   issued = book.issue(contract, [listed_at("C"), listed_at("02", "=WP-1")], day(2))

@@ -3,7 +3,7 @@ import codec
 import random { Rng }
 import sha256
 import server/scenarios { read_file, remove_file, run_command, write_file }
-import ./model { Decision, Drawing, Label, Outcome, Paper }
+import ./model { Decision, Drawing, Label, Outcome, Paper, lines_of }
 import ./samples { cells_of, day }
 
 // The ordinary events are the likeliest, so that each drawing gets through several revisions.
@@ -108,13 +108,15 @@ fn Story.decide(edit self, at: Int, trip_at: Int) {
 // Every revision's comments have the same few numbers, and mostly the same words.
 fn Story.comment(edit self, at: Int, trip_at: Int) {
   label = Label { revision: @drawings[at].trips[trip_at].revision, number: 1 + @rng.below(2) }
-  @receive(at, :comment(label, if @rng.below(8) == 0 { "How?" } else { "Why?" }))
+  line_break = ["\n", "\r\n", "\r"][@rng.below(3)]
+  question = if @rng.below(8) == 0 { "How?" } else { "Why?" }
+  @receive(at, :comment(label, "Explain.{line_break}{question}"))
 }
 
 fn Story.receive(edit self, at: Int, take paper: Paper) {
   cells = match paper {
     :verdict(revision, decision) => "{revision},{day(decision.returned)},{decision.outcome.name},,"
-    :comment(label, text) => "{label.revision},,,{label.number},{text}"
+    :comment(label, text) => "{label.revision},,,{label.number},\"{text}\""
   }
 
   path = "reviews/{@serial.zero_pad(4)}.csv"
@@ -196,9 +198,12 @@ fn Story.compare(edit self, verb: Str, reread: Int? = none) {
   var dropped = ""
   for at, drawing in @drawings {
     for label, text in drawing.comments {
-      if informed[at].comments.get(label) == text { continue }
+      if informed[at].comments.get(label) is some(kept) and lines_of(kept) == lines_of(text) {
+        continue
+      }
+
       subject = "comment {label.number} on {drawing.name} revision {label.revision}"
-      dropped.add("submittals: warning: --reread drops {subject}: {text}\n")
+      dropped.add("submittals: warning: --reread drops {subject}: {in_one_line(text)}\n")
     }
   }
 
@@ -268,6 +273,8 @@ fn reply_cells(drawing: Drawing) -> List<Text> {
   cells
 }
 
+fn in_one_line(comment: Str) -> Text { lines_of(comment).join(" ") }
+
 // The rows of one of the report's tables, with one space between words.
 fn rows_under(report: Str, title: Str) -> List<Text> {
   table_text = report.cut_text("\n{title}\n").1 else return []
@@ -294,7 +301,7 @@ fn compare_report(report: Str, drawings: [Drawing]) {
   expect rows_under(report, "OPEN COMMENTS")
     == drawings.flat_map(each => each.open_comments().map(label => {
       state = if each.is_answered(label) { "answered" } else { "UNANSWERED" }
-      "{each.name} {label.revision} {label.number} {state} {each.comments[label]}"
+      "{each.name} {label.revision} {label.number} {state} {in_one_line(each.comments[label])}"
     }))
 
   waiting = drawings.filter(each => not each.is_approved())
@@ -350,7 +357,7 @@ fn compare_history(drawing: Drawing) {
   var comments = List<Text>()
   for label, text in drawing.comments {
     state = if drawing.open_comments().has(label) { "open" } else { "closed" }
-    comments.push("{label.revision} {label.number} {state} {text}")
+    comments.push("{label.revision} {label.number} {state} {in_one_line(text)}")
     for trip in drawing.trips {
       answer = trip.answered.get(label) else continue
       comments.push("Answer with rev {trip.revision}: {answer}")
