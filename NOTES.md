@@ -28,6 +28,7 @@
 - A spreadsheet's error that's already on an issued cover sheet stays in the history as that revision's answer, so approving that revision closes the comment.
 - A comment may arrive late, on any revision that has a verdict. It holds the next revision, but doesn't undo an approval.
 - Once a run has recorded a review sheet, removing the sheet changes nothing. A sheet that contradicts the record is a mistake.
+- Comments that differ only in the kind of line break (LF, CRLF or CR) are the same comment, also for `--reread`.
 - `--reread` forgets the verdict and the comments of the last revision sent, and takes them from the sheets that are there. Earlier reviews are final. It may drop a comment that has no answer. Each comment that it drops or rewords gets a warning, and then that run issues no bundle.
 - Any mistake in any sheet stops the command before it changes anything, and all of the mistakes are listed. Those that take a look at the documents' files are listed once the rest are mended.
 - No two columns of a sheet may have the same heading, even if they aren't read.

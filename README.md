@@ -63,7 +63,7 @@ The program keeps ledger.json, which is its memory, and issued/, which has a fol
 The proofs are about the ledger, and about what's decided from the sheets once they've been read. Reading the files and printing the results are only tested.
 
 - **Approval.** A document counts as approved exactly when the last revision in its history was approved, is the one listed, and has the checksum of the file. A step is released exactly when all of its documents are approved.
-- **Reviews.** The ledger accepts a verdict exactly when its revision had been sent by then and has no other verdict. It accepts a comment exactly when its revision has a verdict and no other comment with that number. Entering a row's verdict or comment puts it under the document and revision that the row names, and changes nothing else. That every row of every sheet is entered, or else reported as a mistake, is only tested.
+- **Reviews.** The ledger accepts a verdict exactly when its revision had been sent by then and has no other verdict. It accepts a comment exactly when its revision has a verdict and no other comment with that number. Entering a row's verdict or comment puts it under the document and revision that the row names, and changes nothing else. That every row of every sheet is entered, or else reported as a mistake, is only tested, and so is the rule that two comments are the same if only their kind of line break differs.
 - **Comments.** A recorded comment closes exactly when the customer approves a revision that went out with an answer to that very comment. Every bundled revision carries the supplier's answer to each recorded comment that's open, and none of those answers is one that the program recognizes as a spreadsheet's error. Recognizing one, and matching the rows of answers.csv to the comments, are only tested.
 - **Bundles.** A bundle holds all of the eligible revisions and no others. Each is entered under its own document with its revision, checksum, answers, transmittal and date, and the other documents are left alone. The ledger never has a document's revision as sent twice. That `a` is revision `A`, that `1` is `01`, and that a lookalike or a changed number is noticed, is only tested.
 - **Memory.** No command saves a ledger in which a submission, a verdict or a comment has changed or gone. The one exception is `--reread`, which can only remove or replace the verdict and the comments of the last revision sent of a document that it names. No run both drops or rewords a comment and issues a new bundle.

@@ -12,6 +12,13 @@ pub data Review { returned: Date, verdict: Verdict }
 pub data CommentId { revision: Text, number: Text }
 pub data Comment { id: CommentId, text: Text }
 
+// Saving a sheet again can change the kind of its line breaks.
+fn Comment.is_same_as(self, other: Comment) -> Bool {
+  @id == other.id and with_line_feeds(@text) == with_line_feeds(other.text)
+}
+
+fn with_line_feeds(text: Str) -> Text { text.replace("\r\n", "\n").replace("\r", "\n") }
+
 // This is looser than document.Answer, since an older ledger may have a spreadsheet's error here.
 pub type IssuedAnswer = Text where not it.is_empty()
 pub data Reply { comment: Comment, answer: IssuedAnswer }
@@ -65,6 +72,10 @@ pub fn History.new() -> History { History {} }
 
 pub fn History.has_sent(self, revision: Str) -> Bool {
   @rounds.any(round => round.revision == revision)
+}
+
+pub fn History.has_comment(self, comment: Comment) -> Bool {
+  @comments.any(known => known.is_same_as(comment))
 }
 
 // A spreadsheet turns 01 into 1, which mustn't pass for a new revision. So this returns the
@@ -195,14 +206,14 @@ pub fn History.record_review(edit self, revision: Str, review: Review) {
 // The comment's revision has a verdict, and no other comment has its number.
 pub spec fn comment_fits(past: History, comment: Comment) -> Bool {
   past.rounds.any(round => round.revision == comment.id.revision and round.review is not none)
-    and past.comments.all(known => known.id != comment.id or known.text == comment.text)
+    and past.comments.all(known => known.id != comment.id or known.is_same_as(comment))
 }
 
 // The comment has been added unless it was there already, and nothing else has changed.
 pub spec fn gains_comment(was: History, now: History, comment: Comment) -> Bool {
   now.rounds == was.rounds
     and now.comments
-      == if was.comments.has(comment) { was.comments } else { was.comments + [comment] }
+      == if was.has_comment(comment) { was.comments } else { was.comments + [comment] }
 }
 
 // A comment may come late, even after a newer revision has gone out.
@@ -211,12 +222,12 @@ pub fn History.record_comment(edit self, comment: Comment) {
   claim if succeeds { gains_comment(old self, self, comment) } else { self == old self }
 
   if @rounds[@find_round(comment.id.revision)].review is none { fail Mismatch.no_verdict }
-  if @comments.first_where(each => each.id == comment.id and each.text != comment.text)
+  if @comments.first_where(each => each.id == comment.id and not each.is_same_as(comment))
       is some(known) {
     fail Mismatch.other_text(known.text)
   }
 
-  @comments.push_unique(comment)
+  if not @has_comment(comment) { @comments.push(comment) }
 }
 
 // The latest revision's verdict and comments have gone, and nothing else has changed.

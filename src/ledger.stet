@@ -37,7 +37,7 @@ pub spec fn remembers_all_but(was: Ledger, now: Ledger, reread: [Text]) -> Bool 
 pub spec fn keeps_comments(was: Ledger, now: Ledger) -> Bool {
   every number, past in was.histories {
     every comment in past.comments {
-      now.histories.get(number) is some(later) and later.comments.has(comment)
+      now.histories.get(number) is some(later) and later.has_comment(comment)
     }
   }
 }
@@ -47,9 +47,9 @@ pub fn dropped_comments(was: Ledger, now: Ledger) -> List<(Text, Comment)> {
   claim result.is_empty() == keeps_comments(was, now)
 
   was.histories.keys().flat_map(number => {
-    kept = now.history_of(number).comments
+    later = now.history_of(number)
     was.history_of(number).comments
-      .filter(comment => not kept.has(comment))
+      .filter(comment => not later.has_comment(comment))
       .map(comment => (copy number, copy comment))
   })
 }
