@@ -55,6 +55,8 @@ Sheets are CSV in UTF-8, with commas or semicolons, and may have other columns t
 | reviews/*.csv | document, revision, returned, verdict, comment_no, comment | The verdict is `approved`, `rejected` or `withdrawn`. Further comments get a row each |
 | answers.csv | document, revision, comment_no, answer | The revision is the one that was commented on. Keep each answer until it's approved |
 
+A workbook in reviews/ (.xlsx, .xlsm, .xls or .ods) stops the command until you save it as a .csv of the same name, in the same folder.
+
 An answer that is a single word, beginning with `#` and then a letter, is a spreadsheet's error and counts as a blank answer. So `#N/A`, `#I/T`, `#REF!`, `#DIV/0!` and `#NAVN?` answer nothing, while `N/A`, `#3` and `#B2 is corrected` are answers.
 
 The program keeps ledger.json, which is its memory, and issued/, which has a folder to send for each transmittal: cover.html, copies of the files and a blank review sheet. Back them up together, and don't edit them.

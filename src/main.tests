@@ -76,11 +76,55 @@ test "the mistakes in every sheet are shown together" with scenarios {
 test "a review that isn't CSV gets a warning, and a spreadsheet's lock file doesn't"
     with scenarios {
   with_project(() => {
-    for name in ["r.xlsx", "~$r.csv", ".~lock.r.csv#"] { write_file("p/reviews/{name}", "?") }
+    for name in ["r.pdf", "~$r.csv", ".~lock.r.csv#"] { write_file("p/reviews/{name}", "?") }
     ran = on_day(1, "report p")
     expect ran.exit_code == 0
     expect ran.stderr
-      == "submittals: warning: reviews/r.xlsx wasn't read, since it isn't a .csv file\n"
+      == "submittals: warning: reviews/r.pdf wasn't read, since it isn't a .csv file\n"
+  })
+}
+
+fn workbook_mistake(name: Str, ending: Str) -> Text {
+  "reviews/{name}.{ending}: it's a workbook, so save it as CSV UTF-8, named reviews/{name}.csv"
+}
+
+test "a workbook stops the run until it has been saved as CSV" with scenarios {
+  with_project(() => {
+    (name, ending) = (each("r", "march/r.v2"), each("xlsx", "xlsm", "xls", "ods", "XLSX", "Ods"))
+    write_file("p/reviews/{name}.{ending}", "?")
+    expect on_day(1, "run p") == refusal(workbook_mistake(name, ending))
+    expect read_file("p/ledger.json") is none
+
+    write_file("p/reviews/{name}.{each("csv", "CSV")}", review_headings)
+    ran = on_day(1, "run p")
+    expect ran.exit_code == 0 and ran.stdout.starts_with("Issued T-0001.")
+    expect ran.stderr
+      == "submittals: warning: reviews/{name}.{ending} wasn't read, since it isn't a .csv file\n"
+  })
+}
+
+test "no other sheet stands in for a workbook" with scenarios {
+  with_project(() => {
+    for name in ["r.1.xlsx", "r.csv", "r.2.csv", "r.10.csv", "march/r.1.csv", "r.1.csv/x.csv"] {
+      write_file("p/reviews/{name}", review_headings)
+    }
+
+    expect on_day(1, "run p") == refusal(workbook_mistake("r.1", "xlsx"))
+  })
+}
+
+test "each workbook is listed with the other mistakes, unless it's hidden" with scenarios {
+  with_project(() => {
+    for name in ["a.xlsx", "b.ods", "~$a.xlsx", "._a.xlsx", ".old/c.xls"] {
+      write_file("p/reviews/{name}", "?")
+    }
+
+    answer_comment()
+    expect on_day(1, each("run p", "report p", "history p GA-1")) == refusal("""
+      {workbook_mistake("a", "xlsx")}
+      submittals: {workbook_mistake("b", "ods")}
+      submittals: answers.csv, row 2: there's no comment 1 on GA-1 revision A
+      """)
   })
 }
 
@@ -387,12 +431,12 @@ test "an old cover sheet that can't be read doesn't hide a new bundle" with scen
   })
 }
 
-const unread_warning = "submittals: warning: reviews/r.xlsx wasn't read, since it isn't a .csv file"
+const unread_warning = "submittals: warning: reviews/r.pdf wasn't read, since it isn't a .csv file"
 
 test "an answer to a comment in an unread sheet is refused, with the reason" with scenarios {
   with_project(() => {
     _ = on_day(1, "run p")
-    write_file("p/reviews/r.xlsx", "?")
+    write_file("p/reviews/r.pdf", "?")
     answer_comment()
     expect on_day(6, "run p")
       == refusal("answers.csv, row 2: there's no comment 1 on GA-1 revision A\n{unread_warning}")
@@ -402,7 +446,7 @@ test "an answer to a comment in an unread sheet is refused, with the reason" wit
 test "a warning is given however the command ends" with scenarios {
   with_project(() => {
     first_round()
-    write_file("p/reviews/r.xlsx", "?")
+    write_file("p/reviews/r.pdf", "?")
     exit_code = each(0, 1, 3)
     if exit_code == 1 { write_file("p/steps.csv", "") }
     if exit_code == 3 { main_host().edit_disk(disk => disk.denied.push("p/wp.pdf")) }

@@ -36,7 +36,8 @@ pub fn read_project(
   contract = lists.read_contract(read_sheet(folder, "project.csv"), edit problems)
   var documents = lists.read_documents(read_sheet(folder, "documents.csv"), book, edit problems)
   steps = lists.read_steps(read_sheet(folder, "steps.csv"), documents, edit problems)
-  reviews.record(review_sheets(folder, edit warnings), today, edit book, edit problems)
+  returned = review_sheets(folder, edit problems, edit warnings)
+  reviews.record(returned, today, edit book, edit problems)
   if io.exists("{folder}/answers.csv") {
     lists.read_answers(read_sheet(folder, "answers.csv"), book, edit documents, edit problems)
   }
@@ -97,16 +98,32 @@ fn read_sheet(folder: Path, name: Str) -> Sheet {
   Sheet { name, bytes: io.read("{folder}/{name}") }
 }
 
-fn review_sheets(folder: Path, edit warnings: List<Text>) -> List<Sheet> {
+// A workbook may hold comments, so it's a mistake unless it has been saved as CSV too.
+fn review_sheets(
+  folder: Path,
+  edit problems: List<Text>,
+  edit warnings: List<Text>,
+) -> List<Sheet> {
   inbox: Path = "{folder}/reviews"
   if not io.exists(inbox) { return [] }
 
-  var sheets = List<Sheet>()
+  var sheets = List<Sheet>(), unread = List<Text>()
   for entry in io.walk(inbox, below => not is_hidden(below)) {
     if entry.stat.kind == :folder or is_hidden(entry.name) { continue }
     name = "reviews/{entry.name}"
     if name.lower_ascii().ends_with(".csv") {
       sheets.push(Sheet { name, bytes: io.read(entry.path) })
+    } else {
+      unread.push(name)
+    }
+  }
+
+  saved_as_csv = Set.of(sheets.map(each => without_ending(each.name)))
+  for name in unread {
+    if is_workbook(name) and not saved_as_csv.has(without_ending(name)) {
+      problems.push(
+        "{name}: it's a workbook, so save it as CSV UTF-8, named {without_ending(name)}.csv"
+      )
     } else {
       warnings.push("{name} wasn't read, since it isn't a .csv file")
     }
@@ -114,6 +131,12 @@ fn review_sheets(folder: Path, edit warnings: List<Text>) -> List<Sheet> {
 
   sheets
 }
+
+fn is_workbook(name: Str) -> Bool {
+  [".xlsx", ".xlsm", ".xls", ".ods"].any(ending => name.lower_ascii().ends_with(ending))
+}
+
+fn without_ending(name: Str) -> Text { name.cut_last('.').0 }
 
 // Spreadsheets keep such files beside the ones that they have open.
 fn is_hidden(path: Str) -> Bool {

@@ -31,10 +31,10 @@ expect_exit 3 "$PROGRAM" report missing
 expect_text err 'no such file or folder'
 
 mkdir p/reviews
-touch p/reviews/r.xlsx
+touch p/reviews/r.pdf
 expect_exit 3 sh -c '"$PROGRAM" report p > /dev/full'
 expect_text err 'output was lost'
-expect_text err "r.xlsx wasn't read"
+expect_text err "r.pdf wasn't read"
 
 expect_exit 0 "$PROGRAM" --help
 expect_text out usage
