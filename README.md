@@ -50,7 +50,7 @@ Sheets are CSV in UTF-8, with commas or semicolons, and may have other columns t
 | You keep | Columns | |
 |-|-|-|
 | project.csv | project, supplier, customer | One row, for the cover sheets |
-| documents.csv | document, title, revision, file, and optionally review_days | Listing a revision and its file offers it for sending. A review takes 14 days unless you say |
+| documents.csv | document, title, revision, file, and optionally review_days | Listing a revision and its file offers it for sending. A review takes 14 days unless you say. Changing review_days can extend a review that's under way, but can't make it shorter than its cover sheet says |
 | steps.csv | step, start, document | A row for each document that a step needs |
 | reviews/*.csv | document, revision, returned, verdict, comment_no, comment | The verdict is `approved`, `rejected` or `withdrawn`. Further comments get a row each |
 | answers.csv | document, revision, comment_no, answer | The revision is the one that was commented on. Keep each answer until it's approved |
@@ -67,10 +67,11 @@ The proofs are about the ledger, and about what's decided from the sheets once t
 - **Approval.** A document counts as approved exactly when the last revision in its history was approved, is the one listed, and has the checksum of the file. A step is released exactly when all of its documents are approved.
 - **Reviews.** The ledger accepts a verdict exactly when its revision had been sent by then and has no other verdict. It accepts a comment exactly when its revision has a verdict and no other comment with that number. Entering a row's verdict or comment puts it under the document and revision that the row names, and changes nothing else. That every row of every sheet is entered, or else reported as a mistake, is only tested, and so is the rule that two comments are the same if only their kind of line break differs.
 - **Comments.** A recorded comment closes exactly when the customer approves a revision that went out with an answer to that very comment. Every bundled revision carries the supplier's answer to each recorded comment that's open, and none of those answers is one that the program recognizes as a spreadsheet's error. Recognizing one, and matching the rows of answers.csv to the comments, are only tested.
-- **Bundles.** A bundle holds all of the eligible revisions and no others. Each is entered under its own document with its revision, checksum, answers, transmittal and date, and the other documents are left alone. The ledger never has a document's revision as sent twice. That `a` is revision `A`, that `1` is `01`, and that a lookalike or a changed number is noticed, is only tested.
+- **Bundles.** A bundle holds all of the eligible revisions and no others. Each is entered under its own document with its revision, checksum, answers, review period, transmittal and date, and the other documents are left alone. The ledger never has a document's revision as sent twice. That `a` is revision `A`, that `1` is `01`, and that a lookalike or a changed number is noticed, is only tested.
 - **Memory.** No command saves a ledger in which a submission, a verdict or a comment has changed or gone. The one exception is `--reread`, which can only remove or replace the verdict and the comments of the last revision sent of a document that it names. No run both drops or rewords a comment and issues a new bundle.
 - **Days.** Each side's total is the number of days that ended with the document in its hands. From first submission to first approval, or to today if there's none, the two totals add up to all of the days.
 - **Cover sheets.** No command saves a ledger in which an issued cover sheet has changed, gone or moved to another number, and each bundle takes the ledger's next number. A run saves a new cover sheet only after staging its bundle with that same sheet, and moves a bundle into issued/ only after saving the ledger. What the staging and saving write to the disk, and which staged bundles are moved, is only tested.
+- **Due dates.** A review counts as overdue exactly when both the list's period and the one that it was bundled with have run out. A revision that was sent before the ledger kept its period has only the list's. Printing the period on the cover sheet, and the days in the report, is only tested.
 - **Chasing.** The list has every listed document that isn't approved and none that is, in order of slack, then of waiting, then of the steps blocked. Working out those three numbers is only tested.
 
 **Checked on every run:** that each copy in a new bundle matches the checksum on its cover, that the cover sheets in issued/ match the ledger's, and that issued/ has no bundle that the ledger lacks. A run would also stop before saving, rather than bundle a document twice or date a submission before the last return.

@@ -29,6 +29,7 @@ pub data Round {
   sha256: Text,
   transmittal: Size,
   sent: Date,
+  review_days: u16? = none,  // The period on its cover sheet, which an older ledger lacks.
   replies: List<Reply> = [],
   review: Review? = none,
 }

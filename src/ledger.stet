@@ -155,6 +155,7 @@ spec fn is_entered(was: Ledger, now: Ledger, issued: Transmittal, item: Item) ->
     sha256: item.sha256,
     transmittal: issued.number,
     sent: issued.date,
+    review_days: item.review_days,
     replies: item.replies,
     review: none,
   }
@@ -269,6 +270,7 @@ pub fn Ledger.issue(
       sha256: item.sha256,
       transmittal: issued.number,
       sent: today,
+      review_days: item.review_days,
       replies: item.replies,
     })
   }

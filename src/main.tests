@@ -568,3 +568,30 @@ test "--reread doesn't take another kind of line break for a rewording" with sce
     expect ran.stdout.starts_with("Issued T-0002.") and ran.stderr == ""
   })
 }
+
+fn list_with_period(revision: Str, days: Int) {
+  write_file(
+    "p/documents.csv",
+    "document,title,revision,file,review_days\nGA-1,Valve,{revision},pdf/ga.pdf,{days}\nWP-1,Welding,,,\n",
+  )
+}
+
+test "review_days can extend a review that's under way, but can't shorten it" with scenarios {
+  with_project(() => {
+    _ = on_day(1, "run p")
+    command = each("report p", "run p", "run p --reread GA-1")
+    list_with_period("A", 30)
+    expect on_day(11, command).stdout.contains("due in 20 days")
+    list_with_period("A", 5)
+    expect on_day(15, command).stdout.count("due today") == 2
+    expect on_day(16, command).stdout.count(", 1 day overdue") == 2
+  })
+}
+
+test "a review in an older ledger has the list's period" with scenarios {
+  with_project(() => {
+    write_older_ledger()
+    list_with_period("B", 5)
+    expect on_day(10, "report p").stdout.contains("review rev B from T-0002, due in 3 days")
+  })
+}

@@ -15,6 +15,7 @@ pub data Trip {
   revision: Int,
   file: Text,
   sent: Int,
+  review_days: Int,
   bundle: Int,
   answered: Map<Label, Text>,
   decision: Decision?,
@@ -22,9 +23,9 @@ pub data Trip {
 
 pub data Drawing {
   name: Text,
-  review_days: Int,
 
   // What's in the project's folder.
+  review_days: Int,
   listed: Int = 1,
   file: Text? = "first draft",
   papers: Map<Text, Paper> = Map(),  // By path.
@@ -79,18 +80,30 @@ pub fn Drawing.send(edit self, bundle: Int) -> Bool {
   if not @open_comments().all(label => @is_answered(label)) { return false }
 
   answered = Map.of(@open_comments(), label => (label, copy @answers[label]))
-  @trips.push(Trip { revision: @listed, file, sent: @today(), bundle, answered, decision: none })
+  @trips.push(Trip {
+    revision: @listed,
+    file,
+    sent: @today(),
+    review_days: @review_days,
+    bundle,
+    answered,
+    decision: none,
+  })
+
   @hand_over(@today(), :customer)
   true
 }
+
+// The last day of a review that's under way, by its cover sheet or the list, whichever is later.
+pub fn Drawing.due(self, trip: Trip) -> Int { trip.sent + max(trip.review_days, @review_days) }
 
 // The day on which the listed revision would be approved, if the supplier lost no time and the
 // customer took all of it.
 pub fn Drawing.expected_approval(self) -> Int {
   if @holder() != :customer { return @today() + @review_days }
   trip = @trips[@trips.size - 1]
-  due = trip.sent + @review_days
-  back = if due < @today() { @today() + @review_days } else { due }
+  due = @due(trip)
+  back = if due < @today() { @today() + due - trip.sent } else { due }
   if trip.revision == @listed { back } else { back + @review_days }
 }
 

@@ -1,7 +1,7 @@
 // A project as it stands on one day: which steps are released, and what to chase first.
 import time { Date, days_between }
 import ./document { Document, Standing }
-import ./history { History }
+import ./history { History, Round }
 import ./ledger { Ledger }
 import ./transmittal { Contract }
 
@@ -101,17 +101,31 @@ pub fn Project.chase_list(self) -> List<Chase> {
   list.sorted_by(chase => chase.rank())
 }
 
+// The list can extend a review that's under way, but can't shorten it.
+fn review_period(listed: Document, round: Round) -> Int {
+  max(listed.review_days, round.review_days else listed.review_days)
+}
+
+// The review is overdue if this is negative.
+pub fn days_until_due(listed: Document, round: Round, today: Date) -> Int {
+  spec elapsed = today.day_number() - round.sent.day_number()
+
+  // It's overdue exactly when both the list's period and the cover sheet's have run out.
+  claim (result < 0) == (elapsed > listed.review_days and elapsed > (round.review_days else 0))
+
+  review_period(listed, round) - days_between(round.sent, today)
+}
+
 // Supposes that the supplier sends the revision at once, and that the customer approves it on the
 // last day of the review period. An overdue review may not even have begun, so it gets a whole
 // period again. Otherwise it would look less urgent than one that's on time.
 fn days_to_approval(listed: Document, past: History, today: Date) -> Int {
-  period = Int(listed.review_days)
-  latest = past.rounds.last() else return period
-  if latest.review is not none { return period }
+  latest = past.rounds.last() else return listed.review_days
+  if latest.review is not none { return listed.review_days }
 
-  elapsed = days_between(latest.sent, today)
-  remaining = if elapsed > period { period } else { period - elapsed }
-  if latest.revision == listed.revision { remaining } else { remaining + period }
+  left = days_until_due(listed, latest, today)
+  remaining = if left < 0 { review_period(listed, latest) } else { left }
+  if latest.revision == listed.revision { remaining } else { remaining + listed.review_days }
 }
 
 // Nobody has been kept waiting since an approval.

@@ -50,6 +50,22 @@ test "an overdue review needs a whole period, and so does a revision that waits 
   expect state.order() == "GA-1:-18 MAN-1: WP-1:"
 }
 
+// GA-1 is needed on day 40, and its cover sheet gave 14 days.
+fn slack_on(today: Int, revision: Str, review_days: u16) -> Int? {
+  var state = project_on(today, [step_on(40, ["GA-1"])])
+  state.documents["GA-1"] = Document { ..listed_at(revision), review_days }
+  state.chase_list()[0].slack
+}
+
+test "a review under way has the longer period, and a revision that waits has the list's" {
+  expect slack_on(12, "A", 5) == 24 and slack_on(12, "B", 5) == 19
+  expect slack_on(12, "A", 20) == 18 and slack_on(12, "B", 20) == -2
+
+  // Once it's overdue, it needs the whole of the longer period again.
+  expect slack_on(17, "A", 5) == 9 and slack_on(17, "B", 5) == 4
+  expect slack_on(23, "A", 20) == -3
+}
+
 test "a tie goes to the longer wait, and then to the document that blocks more steps" {
   expect project_on(20, [step_on(40, ["GA-1", "WP-1"]), step_on(50, ["WP-1"])]).order()
     == "GA-1:6 WP-1:6 MAN-1:"

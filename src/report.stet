@@ -1,6 +1,6 @@
 // Lays out what the commands print.
 import printf
-import time { days_between }
+import time
 import unicode { Align }
 import ./days
 import ./document { Document, Hold, Standing }
@@ -85,7 +85,7 @@ fn next_action(state: Project, listed: Document) -> Text {
 
 fn review_action(listed: Document, past: History, today: time.Date) -> Text {
   latest = past.rounds.last() else panic("the customer has a revision")
-  left = listed.review_days - days_between(latest.sent, today)
+  left = project.days_until_due(listed, latest, today)
   span = left.abs().with_noun("day", "days")
   due: Text = if left < 0 {
     "{span} overdue"

@@ -15,6 +15,7 @@ table Event        | weight: Int {
   edit_file        | 1
   restore_file     | 1
   lose_file        | 1
+  change_period    | 1
   decide           | 7
   contradict       | 1
   comment          | 4
@@ -31,8 +32,8 @@ table Event        | weight: Int {
 
 data Step { name: Text, start: Int, needs: List<Text> }
 
-// By start. X has three days for a review and Y has five, so they often tie on slack, and then Y
-// blocks more steps.
+// By start. X begins with three days for a review and Y with five, so they often tie on slack, and
+// then Y blocks more steps.
 const steps: List<Step> = [
   Step { name: "Forge", start: 30, needs: ["X"] },
   Step { name: "Weld", start: 32, needs: ["X", "Y"] },
@@ -60,6 +61,7 @@ fn Story.play(edit self, event: Event, at: Int) {
     :edit_file => drawing.file = "edited at {@serial}"
     :restore_file => if @rng.choice(drawing.trips) is some(trip) { drawing.file = trip.file }
     :lose_file => drawing.file = if @rng.below(2) == 0 { none } else { "" }
+    :change_period => drawing.review_days = [0, 3, 3, 5, 5][@rng.below(5)]
     :decide => if not has_verdict(drawing) { @decide(at, drawing.trips.size - 1) }
     :contradict => @decide(at, @rng.below(drawing.trips.size))
     :comment => if has_verdict(drawing) { @comment(at, drawing.trips.size - 1) }
@@ -314,9 +316,18 @@ fn compare_report(report: Str, drawings: [Drawing]) {
   expect chased.map(row => row.words().list()[..6].join(" ")) == expected.map(chase_row)
   for at, each in expected {
     if each.trips.last() is some(trip) and trip.decision is none {
-      expect chased[at].contains("review rev {trip.revision} from T-{trip.bundle.zero_pad(4)},")
+      due = due_in(each.due(trip) - each.today())
+      expect chased[at].contains(
+        "review rev {trip.revision} from T-{trip.bundle.zero_pad(4)}, {due}"
+      )
     }
   }
+}
+
+fn due_in(days: Int) -> Text {
+  if days == 0 { return "due today" }
+  span = days.abs().with_noun("day", "days")
+  if days > 0 { "due in {span}" } else { "{span} overdue" }
 }
 
 fn step_row(step: Step, waiting: [Drawing]) -> Text {
