@@ -2,7 +2,7 @@
 // add nothing to `problems`.
 import unicode
 import ./document { Answer, Document }
-import ./history { plain_code }
+import ./history { CommentId, plain_code }
 import ./ledger { Ledger }
 import ./looks { as_seen }
 import ./project { Step }
@@ -94,15 +94,17 @@ fn review_days_in(row: Row) -> u16 {
   fail Invalid { message: "review_days has to be a whole number from 0 to {u16.max_value()}" }
 }
 
-// Gives each document its answers. A blank or a spreadsheet's error answers nothing.
+// Gives each listed document its answers, and returns the comments that are answered on those that
+// are off the list. A blank or a spreadsheet's error answers nothing.
 pub fn read_answers(
   source: Sheet,
   book: Ledger,
   edit documents: Map<Text, Document>,
   edit problems: List<Text>,
-) {
+) -> Set<(Text, CommentId)> {
   claim if project.is_by_number(old documents) { project.is_by_number(documents) }
 
+  var answered_off_list = Set<(Text, CommentId)>()
   rows = source.rows(["document", "revision", "comment_no", "answer"], edit problems)
   each_row(rows, edit problems, row => {
     number = row.code("document")
@@ -113,10 +115,16 @@ pub fn read_answers(
     }
 
     answer = Answer.of(row.text("answer")) else return
-    edit listed = documents.get(number) else return  // It has been taken off the list.
+    edit listed = documents.get(number) else {
+      _ = answered_off_list.add((number, id))
+      return
+    }
+
     if listed.answers.has(id) { fail Invalid { message: "{subject} is answered twice" } }
     listed.answers[id] = answer
   })
+
+  answered_off_list
 }
 
 // A step has a row for each document that it needs. Only its first row has to give the start.

@@ -53,7 +53,7 @@ fn answers_in(rows: Str) -> List<Text> {
   book.record_review("GA-1", "A", review_of(:rejected, 5))
   book.record_comment("GA-1", comment_on("A"))
   documents["GA-1"] = listed_at("B")
-  read_answers(
+  _ = read_answers(
     sheet_of("document,revision,comment_no,answer\n{rows}"),
     book,
     edit documents,

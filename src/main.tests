@@ -595,3 +595,30 @@ test "a review in an older ledger has the list's period" with scenarios {
     expect on_day(10, "report p").stdout.contains("review rev B from T-0002, due in 3 days")
   })
 }
+
+test "a renumbered document goes out, and its old number's comment stays until it's answered"
+    with scenarios {
+  with_project(() => {
+    first_round()
+    write_file("p/steps.csv", "step,start,document\n")
+    write_file("p/documents.csv", "{list_headings}GA-2,Valve,B,pdf/ga.pdf\n")
+    write_file("p/pdf/ga.pdf", "valve B")
+    row = "GA-1      A    1    UNANSWERED  Too thin"
+    ran = on_day(6, "run p").stdout
+    expect ran.starts_with("Issued T-0002.") and ran.contains(row)
+
+    write_file(
+      "p/answers.csv",
+      "document,revision,comment_no,answer\nGA-1,A,1,{each("", "#N/A")}\n",
+    )
+    expect on_day(6, "report p").stdout.contains(row)
+
+    // Two answers are no mistake here, since neither goes on a cover sheet.
+    write_file(
+      "p/answers.csv",
+      "document,revision,comment_no,answer\nGA-1,A,1,Yes\n{each("", "GA-1,A,1,No")}",
+    )
+    answered = on_day(6, "report p")
+    expect answered.exit_code == 0 and not answered.stdout.contains("OPEN COMMENTS")
+  })
+}

@@ -26,6 +26,7 @@ pub data Drawing {
 
   // What's in the project's folder.
   review_days: Int,
+  is_on_list: Bool = true,
   listed: Int = 1,
   file: Text? = "first draft",
   papers: Map<Text, Paper> = Map(),  // By path.
@@ -74,6 +75,7 @@ pub fn Drawing.is_answered(self, label: Label) -> Bool {
 
 // Sends the listed revision if it may go, and says whether it did.
 pub fn Drawing.send(edit self, bundle: Int) -> Bool {
+  if not @is_on_list { return false }
   file = @file else return false
   if file.is_empty() or @holder() == :customer { return false }
   if @trips.any(trip => trip.revision == @listed or trip.file == file) { return false }

@@ -1,7 +1,7 @@
 // A project as it stands on one day: which steps are released, and what to chase first.
 import time { Date, days_between }
 import ./document { Document, Standing }
-import ./history { History, Round }
+import ./history { Comment, CommentId, History, Round }
 import ./ledger { Ledger }
 import ./transmittal { Contract }
 
@@ -14,6 +14,9 @@ pub data Project {
   documents: Map<Text, Document>,
   steps: List<Step>,
   book: Ledger,
+
+  // The comments that answers.csv answers on documents that are off the list, by document number.
+  answered_off_list: Set<(Text, CommentId)>,
 }
 
 // Each document is filed under its own number, so a step can't be released by another's approval.
@@ -38,6 +41,70 @@ pub fn Project.blockers(self, step: Step) -> List<Text> {
   step.needs.filter(
     number => not (@documents.get(number) is some(listed) and @standing(listed) is :approved)
   )
+}
+
+// The listed documents, and then those that have been sent and taken off the list.
+pub fn Project.all_numbers(self) -> List<Text> {
+  @documents.keys() + @book.histories.keys().filter(number => not @documents.has(number))
+}
+
+fn Project.has_answer(self, number: Str, id: CommentId) -> Bool {
+  listed = @documents.get(number) else return @answered_off_list.has((number, id))
+  listed.answers.has(id)
+}
+
+pub data OpenComment { document: Text, comment: Comment, is_answered: Bool }
+
+spec fn Project.shows_unanswered(
+  self,
+  shown: [OpenComment],
+  number: Text,
+  comments: [Comment],
+) -> Bool {
+  every comment in comments {
+    history.is_settled(@book.history_of(number), comment)
+      or @has_answer(number, comment.id)
+      or shown.has(OpenComment { document: number, comment, is_answered: false })
+  }
+}
+
+// It's recorded and open, and if it has an answer, its document is listed.
+spec fn Project.may_show(self, shown: OpenComment) -> Bool {
+  past = @book.history_of(shown.document)
+  past.comments.has(shown.comment)
+    and not history.is_settled(past, shown.comment)
+    and shown.is_answered == @has_answer(shown.document, shown.comment.id)
+    and (@documents.has(shown.document) or not shown.is_answered)
+}
+
+// Leaves out the answered comments of documents that are off the list.
+pub fn Project.open_comments(self) -> List<OpenComment> {
+  // No recorded comment that's open and unanswered is lost, whatever has become of its document.
+  claim every number, past in @book.histories { @shows_unanswered(result, number, past.comments) }
+  claim result.all(each => @may_show(each))
+
+  var shown = List<OpenComment>()
+  numbers = @all_numbers()
+  for at, number in numbers {
+    invariant shown.all(each => @may_show(each))
+    invariant every done in numbers[..at] {
+      @shows_unanswered(shown, done, @book.history_of(done).comments)
+    }
+
+    spec before = shown
+    comments = @book.history_of(number).open_comments()
+    for next, comment in comments {
+      invariant shown.all(each => @may_show(each))
+      invariant before.all(each => shown.has(each))
+      invariant @shows_unanswered(shown, number, comments[..next])
+
+      is_answered = @has_answer(number, comment.id)
+      if is_answered and not @documents.has(number) { continue }
+      shown.push(OpenComment { document: number, comment, is_answered })
+    }
+  }
+
+  shown
 }
 
 // A document that isn't approved.

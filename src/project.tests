@@ -9,6 +9,7 @@ fn project_on(today: Int, take steps: List<Step>) -> Project {
     documents: Map.of(documents, listed => (copy listed.number, copy listed)),
     steps,
     book: ledger_after_sending("A"),
+    answered_off_list: Set(),
   }
 }
 

@@ -124,21 +124,18 @@ fn answer_action(listed: Document, past: History) -> Text {
 
 fn open_comments(state: Project) -> Text {
   var rows = List<List<Text>>()
-  for number, listed in state.documents {
-    for comment in state.book.history_of(number).open_comments() {
-      progress = if listed.answers.has(comment.id) { "answered" } else { "UNANSWERED" }
-      rows.push([number, comment.id.revision, comment.id.number, progress, comment.text])
-    }
+  for each in state.open_comments() {
+    comment = each.comment
+    progress = if each.is_answered { "answered" } else { "UNANSWERED" }
+    rows.push([each.document, comment.id.revision, comment.id.number, progress, comment.text])
   }
 
   section("Open comments", ["Document", "Rev", "No.", "State", "Comment"], rows)
 }
 
 fn days_held(state: Project) -> Text {
-  // A document's days don't vanish when it's taken off the list.
-  unlisted = state.book.histories.keys().filter(number => not state.documents.has(number))
   var rows = List<List<Text>>()
-  for number in state.documents.keys() + unlisted {
+  for number in state.all_numbers() {
     held = days.in_total(state.book.history_of(number), state.today)
     counts: List<Text> = [number, "{held.customer}", "{held.supplier}"]
     details: List<Text> = if state.documents.get(number) is some(listed) {

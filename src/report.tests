@@ -9,6 +9,7 @@ fn project_on(today: Int, documents: [Document]) -> Project {
     documents: Map.of(documents, listed => (copy listed.number, copy listed)),
     steps: [],
     book: ledger_after_sending("A"),
+    answered_off_list: Set(),
   }
 }
 
@@ -47,6 +48,28 @@ test "a rejected revision asks for its answers too" {
 test "a document that's taken off the list keeps its days" {
   expect one_line(days_held(project_on(9, [])))
     .ends_with("GA-1 7 0 (no longer on the document list)")
+}
+
+test "the comments of documents that are off the list come last, until they're answered" {
+  var state = project_on(9, [listed_at("A", "WP-1")])
+  _ = state.book.issue(contract, [listed_at("A", "DS-1"), listed_at("A", "WP-1")], day(3))
+  for number in ["DS-1", "GA-1", "WP-1"] {
+    state.book.record_review(number, "A", review_of(:rejected, 5))
+    for each in ["1", "2"] { state.book.record_comment(number, comment_on("A", each)) }
+  }
+
+  _ = state.answered_off_list.add(("GA-1", comment_on("A").id))
+  expect open_comments(state) == """
+
+    OPEN COMMENTS
+    Document  Rev  No.  State       Comment
+    WP-1      A    1    UNANSWERED  Check the seal
+    WP-1      A    2    UNANSWERED  Check the seal
+    GA-1      A    2    UNANSWERED  Check the seal
+    DS-1      A    1    UNANSWERED  Check the seal
+    DS-1      A    2    UNANSWERED  Check the seal
+
+    """
 }
 
 expect one_line("Too thin.\r\n See\u{1b}[2J") == "Too thin. See\u{fffd}[2J"

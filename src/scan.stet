@@ -38,8 +38,10 @@ pub fn read_project(
   steps = lists.read_steps(read_sheet(folder, "steps.csv"), documents, edit problems)
   returned = review_sheets(folder, edit problems, edit warnings)
   reviews.record(returned, today, edit book, edit problems)
-  if io.exists("{folder}/answers.csv") {
+  answered_off_list = if io.exists("{folder}/answers.csv") {
     lists.read_answers(read_sheet(folder, "answers.csv"), book, edit documents, edit problems)
+  } else {
+    Set()
   }
 
   if not problems.is_empty() { fail Refused { problems } }
@@ -58,6 +60,7 @@ pub fn read_project(
     documents,
     steps,
     book,
+    answered_off_list,
   }
 }
 

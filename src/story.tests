@@ -16,6 +16,8 @@ table Event        | weight: Int {
   restore_file     | 1
   lose_file        | 1
   change_period    | 1
+  leave_list       | 1
+  return_to_list   | 4
   decide           | 7
   contradict       | 1
   comment          | 4
@@ -62,6 +64,8 @@ fn Story.play(edit self, event: Event, at: Int) {
     :restore_file => if @rng.choice(drawing.trips) is some(trip) { drawing.file = trip.file }
     :lose_file => drawing.file = if @rng.below(2) == 0 { none } else { "" }
     :change_period => drawing.review_days = [0, 3, 3, 5, 5][@rng.below(5)]
+    :leave_list => drawing.is_on_list = false
+    :return_to_list => drawing.is_on_list = true
     :decide => if not has_verdict(drawing) { @decide(at, drawing.trips.size - 1) }
     :contradict => @decide(at, @rng.below(drawing.trips.size))
     :comment => if has_verdict(drawing) { @comment(at, drawing.trips.size - 1) }
@@ -147,7 +151,10 @@ fn Story.write_folder(self) {
   var list = "document,title,revision,file,review_days\n"
   var answers = "document,revision,comment_no,answer\n"
   for drawing in @drawings {
-    list.add("{drawing.name},Part,{drawing.listed},{drawing.name}.pdf,{drawing.review_days}\n")
+    if drawing.is_on_list {
+      list.add("{drawing.name},Part,{drawing.listed},{drawing.name}.pdf,{drawing.review_days}\n")
+    }
+
     for label, answer in drawing.answers {
       answers.add("{drawing.name},{label.revision},{label.number},{answer}\n")
     }
@@ -158,6 +165,19 @@ fn Story.write_folder(self) {
 
   write_file("p/documents.csv", list)
   write_file("p/answers.csv", answers)
+
+  rows = steps_for(@drawings)
+    .reversed()
+    .flat_map(step => step.needs.map(name => "{step.name},{day(step.start)},{name}\n"))
+  write_file("p/steps.csv", "step,start,document\n{rows.join("")}")
+}
+
+// A step can only need drawings that are on the list.
+fn steps_for(drawings: [Drawing]) -> List<Step> {
+  steps.filter_map(step => {
+    needs = step.needs.filter(name => drawings.any(each => each.name == name and each.is_on_list))
+    if needs.is_empty() { none } else { Step { ..step, needs } }
+  })
 }
 
 // Runs `run` or `report`. If the sheets have mistakes, it has to name them all and change nothing,
@@ -289,26 +309,35 @@ fn turn(drawing: Drawing) -> Text {
 }
 
 fn compare_report(report: Str, drawings: [Drawing]) {
+  on_list = drawings.filter(each => each.is_on_list)
+  in_order = on_list + drawings.filter(each => not each.is_on_list)
   counts =
-    ["approved", "customer", "supplier"].map(side => drawings.count(each => turn(each) == side))
+    ["approved", "customer", "supplier"].map(side => on_list.count(each => turn(each) == side))
   expect report.contains(
     "Documents: {counts[0]} approved, {counts[1]} with the customer, {counts[2]} with the supplier."
   )
 
-  expect rows_under(report, "DAYS HELD") == drawings.map(each => {
+  expect rows_under(report, "DAYS HELD") == in_order.map(each => {
     (customer, supplier) = each.days_held(1, each.today())
-    "{each.name} {customer} {supplier} {each.listed} {turn(each)} Part"
+    details: Text = if each.is_on_list {
+      "{each.listed} {turn(each)} Part"
+    } else {
+      "(no longer on the document list)"
+    }
+
+    "{each.name} {customer} {supplier} {details}"
   })
 
   expect rows_under(report, "OPEN COMMENTS")
-    == drawings.flat_map(each => each.open_comments().map(label => {
+    == in_order.flat_map(each => each.open_comments().filter_map(label => {
+      if not each.is_on_list and each.is_answered(label) { return none }
       state = if each.is_answered(label) { "answered" } else { "UNANSWERED" }
       "{each.name} {label.revision} {label.number} {state} {in_one_line(each.comments[label])}"
     }))
 
-  waiting = drawings.filter(each => not each.is_approved())
+  waiting = on_list.filter(each => not each.is_approved())
   expect rows_under(report, "MANUFACTURING STEPS").join(" ")
-    == steps.map(step => step_row(step, waiting)).join(" ")
+    == steps_for(drawings).map(step => step_row(step, waiting)).join(" ")
 
   chased = rows_under(report, "CHASE FIRST")
   expected =
@@ -381,9 +410,6 @@ fn compare_history(drawing: Drawing) {
 
 // Plays a story that's long enough for each drawing to go back and forth several times.
 pub fn compare_story(seed: u32) {
-  rows = steps.reversed()
-    .flat_map(step => step.needs.map(name => "{step.name},{day(step.start)},{name}\n"))
-  write_file("p/steps.csv", "step,start,document\n{rows.join("")}")
   var story = Story {
     drawings: [Drawing { name: "X", review_days: 3 }, Drawing { name: "Y", review_days: 5 }],
     rng: random.new(seed),
