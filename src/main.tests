@@ -4,6 +4,7 @@ import server/scenarios {
   run_command, write_file,
 }
 import ./story
+import ./worked_example
 
 const list_headings = "document,title,revision,file\n"
 const review_headings = "document,revision,returned,verdict,comment_no,comment\n"
@@ -396,6 +397,10 @@ test "a document's history accounts for every day" with scenarios {
 test "the program agrees with a day-by-day model" (seed: u32) with scenarios {
   set_time_limit(300s)
   with_project(() => story.compare_story(seed))
+}
+
+test "the program agrees with the owner's worked example" with scenarios {
+  scenarios.run(main, autostart: false, () => worked_example.compare_commands())
 }
 
 test "a stray space in a step's name doesn't release it" with scenarios {
