@@ -418,7 +418,7 @@ pub fn compare_story(seed: u32) {
   story.compare("run")
 
   events = Event.all.flat_map(event => List.filled(event.weight, event))
-  for _ in 0..300 {
+  for _ in 0..400 {
     event = events[story.rng.below(events.size)]
     story.play(event, story.rng.below(2))
   }
