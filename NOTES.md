@@ -1,5 +1,8 @@
 # Notes
 
+## Open questions
+- **Should more of what a failed lookup gives count as blank?** By README.md's rule, LibreOffice's `Err:502`, Spanish Excel's `#¡REF!` and the `0` that Excel's lookup gives for an empty cell are all answers, so each can let a revision out. The alternative is a wider rule, and then nobody can answer just `0`.
+
 ## Rules that must always hold
 1. An approval counts only for the revision that the customer reviewed.
 2. A manufacturing step is released only when every document that it needs is approved.
@@ -10,7 +13,7 @@
 7. A run that is cut short issues a whole bundle or none.
 8. A review is never called overdue before the period on its cover sheet has run out. The exception is a revision that was sent before the ledger kept that period, which has the list's.
 9. The report shows every recorded comment that is open and unanswered.
-10. A revision is never bundled on the strength of a spreadsheet's error.
+10. A revision is never bundled on the strength of a spreadsheet's error, as README.md defines one.
 
 ## Other rules
 - Days are calendar days. A day belongs to whoever holds the document when it ends. So the day of sending is the customer's, the day of return is the supplier's, and today isn't charged yet. A bundle counts as sent on the day of its run.
