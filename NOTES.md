@@ -1,7 +1,7 @@
 # Notes
 
 ## Open questions
-- **Should more of what a failed lookup gives count as blank?** By README.md's rule, LibreOffice's `Err:502`, Spanish Excel's `#¡REF!` and the `0` that Excel's lookup gives for an empty cell are all answers, so each can let a revision out. The alternative is a wider rule, and then nobody can answer just `0`.
+- **Should a step that accepts a go-ahead also go on with an approved revision, once a newer one is listed?** Today it's `BLOCKED`, though it would stay `conditional` if that revision had only been approved conditionally. So the better verdict stops the workshop sooner.
 
 ## Rules that must always hold
 1. An approval counts only for the revision that the customer reviewed.
@@ -14,6 +14,9 @@
 8. A review is never called overdue before the period on its cover sheet has run out. The exception is a revision that was sent before the ledger kept that period, which has the list's.
 9. The report shows every recorded comment that is open and unanswered.
 10. A revision is never bundled on the strength of a spreadsheet's error, as README.md defines one.
+11. A step is `conditional` only when each of its documents is approved, or has a go-ahead in force that this step accepts.
+12. A go-ahead is only for the revision that got the verdict. It's never in force once a later revision has been rejected, or while an open comment of its document is unanswered.
+13. A conditional verdict never makes a step `released`, closes a comment or leaves a day uncharged.
 
 ## Other rules
 - Days are calendar days. A day belongs to whoever holds the document when it ends. So the day of sending is the customer's, the day of return is the supplier's, and today isn't charged yet. A bundle counts as sent on the day of its run.
@@ -23,7 +26,9 @@
 - `approved` releases manufacturing, even with comments. They have to be answered before any later revision goes out.
 - A new revision waits for the one that the customer has. To take that one back, enter the verdict `withdrawn` for it.
 - A review that's under way has the longer of its cover sheet's period and the list's, for its due date and throughout its slack. A revision that waits behind it has the list's.
-- Listing a new revision blocks the document's steps at once. So does changing or removing an approved revision's file.
+- Listing a new revision of an approved document blocks its steps at once. So does changing or removing the approved revision's file.
+- A go-ahead goes by answers.csv as it is now. So removing an open comment's answer suspends it, even if that answer has gone out on a cover sheet.
+- An overdue resubmission doesn't end a go-ahead. Its due date goes by the list's resubmit_days as it is now.
 - Listing an earlier revision again doesn't bring back its approval, even if the later one was withdrawn.
 - Revisions have no order of their own: any name that hasn't been sent is new.
 - A revision is held if its file is missing, is empty, or is the same as an earlier revision's.
@@ -32,7 +37,7 @@
 - A comment may arrive late, on any revision that has a verdict. It holds the next revision, but doesn't undo an approval.
 - Once a run has recorded a review sheet, removing the sheet changes nothing. A sheet that contradicts the record is a mistake.
 - Comments that differ only in the kind of line break (LF, CRLF or CR) are the same comment, also for `--reread`.
-- `--reread` forgets the verdict and the comments of the last revision sent, and takes them from the sheets that are there. Earlier reviews are final. It may drop a comment that has no answer. Each comment that it drops or rewords gets a warning, and then that run issues no bundle.
+- `--reread` forgets the verdict and the comments of the last revision sent, and takes them from the sheets that are there. Earlier reviews are final. It may drop a comment that has no answer. Each comment that it drops or rewords gets a warning, and then that run issues no bundle. A go-ahead follows the corrected record at once, so forgetting a rejection or dropping a comment can put it back in force.
 - Any mistake in any sheet stops the command before it changes anything, and all of the mistakes are listed. Those that take a look at the documents' files are listed once the rest are mended.
 - No two columns of a sheet may have the same heading, even if they aren't read.
 - reviews/ and answers.csv may be missing, and reviews/ may have subfolders. Hidden files and spreadsheets' lock files there are passed over.
