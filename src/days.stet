@@ -33,6 +33,11 @@ spec fn count_days(rounds: [Round], charge: Charge, from: Int, to: Int) -> Int {
 pub fn in_round(past: History, at: Size, today: Date) -> Days {
   require at < past.rounds.size
 
+  // A conditional verdict doesn't stop the clock: the days from then on are the supplier's.
+  claim if past.rounds[at].review is some(review) and review.verdict == :conditional {
+    result.supplier == start_of(past, at + 1, today) - review.returned.day_number()
+  }
+
   round = past.rounds[at]
   end = past.rounds.get(at + 1)?.sent else today
   returned = round.review?.returned else end

@@ -7,7 +7,7 @@ test "nothing is charged until the day of the first submission has ended" {
 }
 
 test "the day of return is the supplier's" {
-  expect in_total(reviewed_once(each(:rejected, :withdrawn)), day(6))
+  expect in_total(reviewed_once(each(:rejected, :withdrawn, :conditional)), day(6))
     == Days { customer: 4, supplier: 1 }
 }
 

@@ -21,7 +21,7 @@ test "a new revision waits for the one that the customer has" {
 }
 
 test "a revision that came back isn't sent again, even under a new name" {
-  past = reviewed_once(each(:rejected, :withdrawn))
+  past = reviewed_once(each(:rejected, :withdrawn, :conditional))
   expect listed_at("A").standing(past) == :held(:needs_new_revision)
   expect Document { ..listed_at("A"), revision: "B" }.standing(past) == :held(:same_file_as("A"))
 }

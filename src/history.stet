@@ -3,8 +3,9 @@ import json { Json }
 import time { Date }
 import ./looks { as_seen }
 
-// A revision is withdrawn if the supplier takes it back before the customer has decided.
-pub type Verdict = approved | rejected | withdrawn
+// A revision is withdrawn if the supplier takes it back before the customer has decided. A
+// conditional verdict means "go ahead, work in the comments, and resubmit", and isn't an approval.
+pub type Verdict = approved | rejected | withdrawn | conditional
 
 pub data Review { returned: Date, verdict: Verdict }
 

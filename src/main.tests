@@ -627,3 +627,19 @@ test "a renumbered document goes out, and its old number's comment stays until i
     expect answered.exit_code == 0 and not answered.stdout.contains("OPEN COMMENTS")
   })
 }
+
+test "a conditional verdict is recorded, shown and corrected like the others" with scenarios {
+  with_project(() => {
+    _ = on_day(1, "run p")
+    write_file("p/reviews/1.csv", "{review_headings}GA-1,A,2021-03-05,Conditional,,\n")
+    expect on_day(6, "run p").stdout.contains("Forge  BLOCKED  supplier: GA-1")
+
+    remove_file("p/reviews/1.csv")
+    expect report.one_line(on_day(7, "history p GA-1").stdout)
+      .ends_with("A 4 2 T-0001 2021-03-01 2021-03-05 conditional")
+
+    write_file("p/reviews/1.csv", "{review_headings}GA-1,A,2021-03-05,approved,,\n")
+    expect on_day(7, "run p").stderr.contains("is already recorded as conditional on 2021-03-05")
+    expect on_day(7, "run p --reread GA-1").stdout.contains("Forge  released")
+  })
+}

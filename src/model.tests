@@ -2,7 +2,7 @@
 // story.tests lives through a project with it, day by day, beside the real program.
 
 pub type Holder = nobody | customer | supplier
-pub type Outcome = approved | rejected | withdrawn
+pub type Outcome = approved | conditional | rejected | withdrawn
 pub data Decision { outcome: Outcome, returned: Int }
 
 // A comment's revision and number.

@@ -60,7 +60,7 @@ fn record_verdict(row: Row, today: Date, edit book: Ledger) {
   claim ledger.remembers_all(old book, book)
 
   verdict = Verdict.from_name(row.required("verdict").lower_ascii())
-    else fail Invalid { message: "verdict has to be approved, rejected or withdrawn" }
+    else fail Invalid { message: "verdict has to be approved, conditional, rejected or withdrawn" }
   returned = row.date("returned")
   if returned > today {
     fail Invalid { message: "{returned} is after today, {today}" }

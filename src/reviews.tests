@@ -43,7 +43,7 @@ test "each mistake in a review sheet is named" {
     == "GA-1 revision A wasn't sent until 2021-03-02"
   expect problems_of(["GA-1,A,2021-03-10,approved,,"]) == "2021-03-10 is after today, 2021-03-09"
   expect problems_of(["GA-1,A,2021-03-05,ok,,"])
-    == "verdict has to be approved, rejected or withdrawn"
+    == "verdict has to be approved, conditional, rejected or withdrawn"
   expect problems_of(["GA-1,A,2021-03-05,,,"]) == "verdict is blank"
   expect problems_of(["GA-1,A,5 March,approved,,"])
     == "returned has to be a date, as 2027-03-31 or 31.03.2027"

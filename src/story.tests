@@ -103,11 +103,21 @@ fn has_verdict(drawing: Drawing) -> Bool {
   informed.holder() != :customer
 }
 
+const outcomes: List<Outcome> = [
+  :approved,
+  :approved,
+  :conditional,
+  :conditional,
+  :rejected,
+  :rejected,
+  :withdrawn,
+]
+
 // The sheet may arrive some days after the date on it.
 fn Story.decide(edit self, at: Int, trip_at: Int) {
   trip = copy @drawings[at].trips[trip_at]
   returned = max(@drawings[at].today() - @rng.below(3), trip.sent)
-  outcome = [Outcome.approved, :approved, :rejected, :rejected, :withdrawn][@rng.below(5)]
+  outcome = outcomes[@rng.below(outcomes.size)]
   @receive(at, :verdict(trip.revision, Decision { outcome, returned }))
 }
 
