@@ -51,7 +51,7 @@ Sheets are CSV in UTF-8, with commas or semicolons, and may have other columns t
 |-|-|-|
 | project.csv | project, supplier, customer | One row, for the cover sheets |
 | documents.csv | document, title, revision, file, and optionally review_days | Listing a revision and its file offers it for sending. A review takes 14 days unless you say. Changing review_days can extend a review that's under way, but can't make it shorter than its cover sheet says |
-| steps.csv | step, start, document | A row for each document that a step needs |
+| steps.csv | step, start, document, and optionally go_ahead | A row for each document that a step needs. go_ahead is `yes`, `no` or blank |
 | reviews/*.csv | document, revision, returned, verdict, comment_no, comment | The verdict is `approved`, `conditional`, `rejected` or `withdrawn`. Further comments get a row each |
 | answers.csv | document, revision, comment_no, answer | The revision is the one that was commented on. Keep each answer until it's approved |
 

@@ -152,8 +152,23 @@ pub fn read_steps(
       fail Invalid { message: "{number} isn't on the document list" }
     }
 
+    // All of the step's rows for this document have to accept a go-ahead.
+    if not go_ahead_in(row) {
+      _ = step.accepts_go_ahead.swap_remove(number)
+    } else if not step.needs.has(number) {
+      _ = step.accepts_go_ahead.add(number)
+    }
+
     step.needs.push_unique(number)
   })
 
   steps.values()
+}
+
+fn go_ahead_in(row: Row) -> Bool {
+  match row.text("go_ahead").lower_ascii() {
+    "yes" => true
+    "no" | "" => false
+    else => fail Invalid { message: "go_ahead has to be yes, no or blank" }
+  }
 }

@@ -130,3 +130,28 @@ test "a revision that looks like one that was sent isn't a new one" {
   expect documents_in("GA-1,Valve,\"{each_lookalike("A 1-2")}\",a,", ledger_after_sending("A 1-2"))
     == "GA-1|A 1-2|a|14"
 }
+
+// Returns the problems, or else the documents on which each step accepts a go-ahead.
+fn accepted_in(rows: Str) -> List<Text> {
+  var problems = List<Text>()
+  documents = Map.of(["A", "B"], number => ("{number}", listed_at("", number)))
+  steps = read_steps(sheet_of("step,start,document,go_ahead\n{rows}"), documents, edit problems)
+  if not problems.is_empty() { return problems }
+  steps.map(step => step.accepts_go_ahead.keys().join("+"))
+}
+
+test "a row accepts a go-ahead for its own step and document" {
+  (yes, no) = (each("yes", "YES", " Yes "), each("no", "No", "", "\u{200b}"))
+  expect accepted_in("Weld,1.4.2021,A,{yes}\nWeld,,B,{no}\nCoat,1.5.2021,A,{no}") == ["A", ""]
+}
+
+test "all of a step's rows for one document have to say yes, in any order" {
+  cells = [each("yes", "no", ""), each("yes", "no", ""), each("yes", "no", "")]
+  expect accepted_in("Weld,1.4.2021,A,{cells[0]}\nweld,,a,{cells[1]}\nWeld,,A,{cells[2]}")
+    == [if cells.all(cell => cell == "yes") { "A" } else { "" }]
+}
+
+test "anything else under go_ahead is a mistake, whatever the other rows say" {
+  expect accepted_in("Weld,1.4.2021,A,{each("yes", "no")}\nWeld,,A,{each("maybe", "ja", "y", "1")}")
+    == ["x.csv, row 3: go_ahead has to be yes, no or blank"]
+}

@@ -27,6 +27,7 @@ pub data Drawing {
   // What's in the project's folder.
   review_days: Int,
   is_on_list: Bool = true,
+  accepted_by: List<Text> = [],  // The steps that accept a go-ahead on it.
   listed: Int = 1,
   file: Text? = "first draft",
   papers: Map<Text, Paper> = Map(),  // By path.
@@ -71,6 +72,33 @@ pub fn Drawing.open_comments(self) -> List<Label> {
 pub fn Drawing.is_answered(self, label: Label) -> Bool {
   cell = @answers.get(label) else return false
   not (cell.words().count() == 1 and cell.bytes is ['#', second, ..] and second.is_letter())
+}
+
+// The trip that has a go-ahead, and its state in the report's words.
+pub fn Drawing.go_ahead(self) -> (Trip, Text)? {
+  var given: Trip? = none, is_revoked = false
+  for trip in @trips {
+    decision = trip.decision else continue
+    match decision.outcome {
+      :conditional => {
+        given = trip
+        is_revoked = false
+      }
+      :approved => given = none
+      :rejected => is_revoked = true
+      :withdrawn => {}
+    }
+  }
+
+  trip = try given
+  if is_revoked { return (trip, "REVOKED") }
+  if @open_comments().any(label => not @is_answered(label)) { return (trip, "SUSPENDED") }
+  (trip, "in force")
+}
+
+// Whether it holds up a step that needs it.
+pub fn Drawing.blocks(self, step: Str) -> Bool {
+  not @is_approved() and not (@go_ahead() is some((_, "in force")) and @accepted_by.has(step))
 }
 
 // Sends the listed revision if it may go, and says whether it did.

@@ -1,12 +1,18 @@
 // A project as it stands on one day: which steps are released, and what to chase first.
 import time { Date, days_between }
 import ./document { Document, Standing }
+import ./go_ahead { GoAhead }
 import ./history { Comment, CommentId, History, Round }
 import ./ledger { Ledger }
 import ./transmittal { Contract }
 
 // A manufacturing step, and the numbers of the documents that have to be approved before it starts.
-pub data Step { name: Text, start: Date, needs: List<Text> }
+pub data Step {
+  name: Text,
+  start: Date,
+  needs: List<Text>,
+  accepts_go_ahead: Set<Text> = Set(),  // For these documents, a go-ahead will do.
+}
 
 pub data Project {
   today: Date,
@@ -28,19 +34,56 @@ pub fn Project.standing(self, listed: Document) -> Standing {
   listed.standing(@book.history_of(listed.number))
 }
 
+pub fn Project.go_ahead(self, listed: Document) -> GoAhead? {
+  go_ahead.find(listed, @book.history_of(listed.number))
+}
+
 spec fn Project.has_approval(self, number: Str) -> Bool {
   @documents.get(number) is some(listed)
     and document.has_approval(listed, @book.history_of(listed.number))
 }
 
-// The step is released if there are none.
-pub fn Project.blockers(self, step: Step) -> List<Text> {
+fn Project.unapproved(self, step: Step) -> List<Text> {
   claim result.is_empty() == step.needs.all(number => @has_approval(number))
   claim every number in step.needs { result.has(number) == not @has_approval(number) }
 
   step.needs.filter(
     number => not (@documents.get(number) is some(listed) and @standing(listed) is :approved)
   )
+}
+
+spec fn Project.has_accepted_go_ahead(self, step: Step, number: Str) -> Bool {
+  step.accepts_go_ahead.has(number)
+    and @documents.get(number) is some(listed)
+    and go_ahead.is_in_force(listed, @book.history_of(listed.number))
+}
+
+fn Project.may_go_ahead(self, step: Step, number: Str) -> Bool {
+  claim result == @has_accepted_go_ahead(step, number)
+
+  step.accepts_go_ahead.has(number)
+    and @documents.get(number) is some(listed)
+    and @go_ahead(listed)?.state == :in_force
+}
+
+pub type StepState = released | conditional | blocked(blockers: List<Text>)
+
+pub fn Project.state_of(self, step: Step) -> StepState {
+  claim (result is :released) == step.needs.all(number => @has_approval(number))
+  claim (result is :released | :conditional)
+    == step.needs.all(number => @has_approval(number) or @has_accepted_go_ahead(step, number))
+
+  // It waits for the documents that block it, and for no others.
+  claim if result is :blocked(blockers) {
+    blockers.all(number => step.needs.has(number)) and every number in step.needs {
+      blockers.has(number) == not (@has_approval(number) or @has_accepted_go_ahead(step, number))
+    }
+  }
+
+  unapproved = @unapproved(step)
+  if unapproved.is_empty() { return :released }
+  blockers = unapproved.filter(number => not @may_go_ahead(step, number))
+  if blockers.is_empty() { :conditional } else { :blocked(blockers) }
 }
 
 // The listed documents, and then those that have been sent and taken off the list.
@@ -110,7 +153,7 @@ pub fn Project.open_comments(self) -> List<OpenComment> {
 // A document that isn't approved.
 pub data Chase {
   listed: Document,
-  blocks: List<Text>,  // The names of the steps that need it, with the earliest first.
+  blocks: List<Text>,  // The names of the steps that it blocks, with the earliest first.
   slack: Int?,         // The days to spare before that step, if there is one.
   waited: Int?,        // The days since it last changed hands, if it has.
 }
@@ -148,7 +191,9 @@ pub fn Project.chase_list(self) -> List<Chase> {
   steps = @steps.sorted_by(step => step.start)
   var steps_by_need = Map<Text, List<Size>>()
   for at, step in steps {
-    for number in step.needs { steps_by_need.get_or_insert(number, []).push(at) }
+    for number in step.needs {
+      if not @may_go_ahead(step, number) { steps_by_need.get_or_insert(number, []).push(at) }
+    }
   }
 
   var list = List<Chase>()

@@ -1,4 +1,4 @@
-import ./samples { contract, day, ledger_after_sending, listed_at, review_of }
+import ./samples { comment_on, contract, day, ledger_after_sending, listed_at, review_of }
 
 // GA-1 revision A went out on day 2, and the others haven't been written. Reviews take 14 days.
 fn project_on(today: Int, take steps: List<Step>) -> Project {
@@ -25,15 +25,15 @@ fn Project.order(self) -> Text {
 
 test "a step waits for its last document, and a new revision blocks it again" {
   var state = project_on(9, [])
-  expect state.blockers(step_on(20, ["GA-1", "WP-1"])) == ["GA-1", "WP-1"]
+  expect state.state_of(step_on(20, ["GA-1", "WP-1"])) == :blocked(["GA-1", "WP-1"])
 
   state.book.record_review("GA-1", "A", review_of(:approved, 5))
-  expect state.blockers(step_on(20, ["GA-1", "WP-1"])) == ["WP-1"]
-  expect state.blockers(step_on(20, ["GA-1"])) == []
+  expect state.state_of(step_on(20, ["GA-1", "WP-1"])) == :blocked(["WP-1"])
+  expect state.state_of(step_on(20, ["GA-1"])) == :released
   expect state.order() == "MAN-1: WP-1:"
 
   state.documents["GA-1"] = listed_at("B")
-  expect state.blockers(step_on(20, ["GA-1"])) == ["GA-1"]
+  expect state.state_of(step_on(20, ["GA-1"])) == :blocked(["GA-1"])
 }
 
 test "a document that hasn't been sent can be more urgent than one that's needed sooner" {
@@ -73,4 +73,31 @@ test "a tie goes to the longer wait, and then to the document that blocks more s
   expect project_on(9, [step_on(30, ["MAN-1", "WP-1"]), step_on(40, ["WP-1"])]).order()
     == "WP-1:7 MAN-1:7 GA-1:"
   expect project_on(9, []).order() == "GA-1: MAN-1: WP-1:"
+}
+
+fn accepting_step(start: Int, needs: List<Text>) -> Step {
+  Step { ..step_on(start, needs), accepts_go_ahead: Set.of(needs) }
+}
+
+test "a go-ahead lets a step start only if it's in force and the step accepts it" {
+  var state = project_on(9, [])
+  state.book.record_review("GA-1", "A", review_of(:conditional, 5))
+  expect state.state_of(accepting_step(20, ["GA-1"])) == :conditional
+  expect state.state_of(accepting_step(20, ["GA-1", "WP-1"])) == :blocked(["WP-1"])
+  expect state.state_of(step_on(20, ["GA-1"])) == :blocked(["GA-1"])
+
+  state.book.record_comment("GA-1", comment_on("A"))
+  expect state.state_of(accepting_step(20, ["GA-1"])) == :blocked(["GA-1"])
+}
+
+test "a document with a go-ahead is chased for just the steps that it blocks" {
+  var state = project_on(9, [accepting_step(20, ["GA-1"]), step_on(30, ["WP-1"])])
+  state.book.record_review("GA-1", "A", review_of(:conditional, 5))
+  expect state.order() == "WP-1:7 GA-1: MAN-1:"
+
+  state.steps.push(step_on(40, ["GA-1"]))
+  expect state.order() == "WP-1:7 GA-1:17 MAN-1:" and state.chase_list()[1].blocks == ["Day 40"]
+
+  state.book.record_comment("GA-1", comment_on("A"))
+  expect state.order() == "GA-1:-3 WP-1:7 MAN-1:"
 }

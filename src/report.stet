@@ -36,15 +36,19 @@ fn steps(state: Project) -> Text {
   )
   var rows = List<List<Text>>()
   for step in state.steps.sorted_by(each => each.start) {
-    blockers = state.blockers(step)
+    (label, blockers) = match state.state_of(step) {
+      :released => ("released", List<Text>())
+      :conditional => ("conditional", List<Text>())
+      :blocked(numbers) => ("BLOCKED", numbers)
+    }
+
     var lines = List<Text>()
     for side in ["customer", "supplier"] {
       numbers = blockers.filter(number => turns.get(number) == side)
       for line in numbers.chunks(blockers_per_line) { lines.push("{side}: {line.join(", ")}") }
     }
 
-    verdict = if blockers.is_empty() { "released" } else { "BLOCKED" }
-    rows.push(["{step.start}", step.name, verdict, lines.first() else ""])
+    rows.push(["{step.start}", step.name, label, lines.first() else ""])
     for at in 1..lines.size { rows.push(["", "", "", lines[at]]) }
   }
 

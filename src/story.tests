@@ -16,6 +16,7 @@ table Event        | weight: Int {
   restore_file     | 1
   lose_file        | 1
   change_period    | 1
+  change_steps     | 2
   leave_list       | 1
   return_to_list   | 4
   decide           | 7
@@ -64,6 +65,12 @@ fn Story.play(edit self, event: Event, at: Int) {
     :restore_file => if @rng.choice(drawing.trips) is some(trip) { drawing.file = trip.file }
     :lose_file => drawing.file = if @rng.below(2) == 0 { none } else { "" }
     :change_period => drawing.review_days = [0, 3, 3, 5, 5][@rng.below(5)]
+    :change_steps => {
+      drawing.accepted_by = []
+      for step in steps {
+        if @rng.below(3) > 0 { drawing.accepted_by.push(step.name) }
+      }
+    }
     :leave_list => drawing.is_on_list = false
     :return_to_list => drawing.is_on_list = true
     :decide => if not has_verdict(drawing) { @decide(at, drawing.trips.size - 1) }
@@ -176,10 +183,15 @@ fn Story.write_folder(self) {
   write_file("p/documents.csv", list)
   write_file("p/answers.csv", answers)
 
-  rows = steps_for(@drawings)
-    .reversed()
-    .flat_map(step => step.needs.map(name => "{step.name},{day(step.start)},{name}\n"))
-  write_file("p/steps.csv", "step,start,document\n{rows.join("")}")
+  var plan = "step,start,document,go_ahead\n"
+  for step in steps_for(@drawings).reversed() {
+    for name in step.needs {
+      accepts = @drawings.any(each => each.name == name and each.accepted_by.has(step.name))
+      plan.add("{step.name},{day(step.start)},{name},{if accepts { "yes" } else { "no" }}\n")
+    }
+  }
+
+  write_file("p/steps.csv", plan)
 }
 
 // A step can only need drawings that are on the list.
@@ -350,9 +362,10 @@ fn compare_report(report: Str, drawings: [Drawing]) {
     == steps_for(drawings).map(step => step_row(step, waiting)).join(" ")
 
   chased = rows_under(report, "CHASE FIRST")
-  expected =
-    waiting.sorted_by(each => (slack(each), -(each.waited() else 0), -blocked_by(each).size))
-  expect chased.map(row => row.words().list()[..6].join(" ")) == expected.map(chase_row)
+  expected = waiting.sorted_by(
+    each => (slack(each) else Int.max_value(), -(each.waited() else 0), -blocked_by(each).size)
+  )
+  expect chased.map(row => without_to_do(row)) == expected.map(chase_row)
   for at, each in expected {
     if each.trips.last() is some(trip) and trip.decision is none {
       due = due_in(each.due(trip) - each.today())
@@ -363,6 +376,12 @@ fn compare_report(report: Str, drawings: [Drawing]) {
   }
 }
 
+// Blocks is two words if it counts further steps, as in "Weld +2".
+fn without_to_do(row: Str) -> Text {
+  words = row.words().list()
+  words.first_items(if words[5].starts_with("+") { 6 } else { 5 }).join(" ")
+}
+
 fn due_in(days: Int) -> Text {
   if days == 0 { return "due today" }
   span = days.abs().with_noun("day", "days")
@@ -370,9 +389,17 @@ fn due_in(days: Int) -> Text {
 }
 
 fn step_row(step: Step, waiting: [Drawing]) -> Text {
-  blockers = waiting.filter(each => step.needs.has(each.name))
-  var row =
-    "{day(step.start)} {step.name} {if blockers.is_empty() { "released" } else { "BLOCKED" }}"
+  unapproved = waiting.filter(each => step.needs.has(each.name))
+  blockers = unapproved.filter(each => each.blocks(step.name))
+  state = if not blockers.is_empty() {
+    "BLOCKED"
+  } else if unapproved.is_empty() {
+    "released"
+  } else {
+    "conditional"
+  }
+
+  var row = "{day(step.start)} {step.name} {state}"
   for side in ["customer", "supplier"] {
     names = blockers.filter(each => turn(each) == side).map(each => copy each.name)
     if not names.is_empty() { row.add(" {side}: {names.join(", ")}") }
@@ -381,15 +408,21 @@ fn step_row(step: Step, waiting: [Drawing]) -> Text {
   row
 }
 
-fn blocked_by(drawing: Drawing) -> List<Step> { steps.filter(step => step.needs.has(drawing.name)) }
+fn blocked_by(drawing: Drawing) -> List<Step> {
+  steps.filter(step => step.needs.has(drawing.name) and drawing.blocks(step.name))
+}
 
-fn slack(drawing: Drawing) -> Int { blocked_by(drawing)[0].start - drawing.expected_approval() }
+fn slack(drawing: Drawing) -> Int? {
+  (try blocked_by(drawing).first()).start - drawing.expected_approval()
+}
 
 // All of the row but what there is to do.
 fn chase_row(drawing: Drawing) -> Text {
   blocked = blocked_by(drawing)
   waited: Text = drawing.waited().map(days => "{days}") else "-"
-  "{drawing.name} {turn(drawing)} {slack(drawing)} {waited} {blocked[0].name} +{blocked.size - 1}"
+  spare = slack(drawing) else return "{drawing.name} {turn(drawing)} - {waited} -"
+  others: Text = if blocked.size > 1 { " +{blocked.size - 1}" } else { "" }
+  "{drawing.name} {turn(drawing)} {spare} {waited} {blocked[0].name}{others}"
 }
 
 fn compare_history(drawing: Drawing) {
@@ -428,7 +461,7 @@ pub fn compare_story(seed: u32) {
   story.compare("run")
 
   events = Event.all.flat_map(event => List.filled(event.weight, event))
-  for _ in 0..400 {
+  for _ in 0..420 {
     event = events[story.rng.below(events.size)]
     story.play(event, story.rng.below(2))
   }
