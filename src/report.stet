@@ -4,6 +4,7 @@ import time
 import unicode { Align }
 import ./days
 import ./document { Document, Hold, Standing }
+import ./go_ahead
 import ./history { History }
 import ./project { Project }
 import ./transmittal
@@ -16,7 +17,14 @@ table turn(standing: Standing) -> Str {
 }
 
 pub fn status(state: Project) -> Text {
-  [summary(state), steps(state), chase_list(state), open_comments(state), days_held(state)].join("")
+  [
+    summary(state),
+    steps(state),
+    go_aheads(state),
+    chase_list(state),
+    open_comments(state),
+    days_held(state),
+  ].join("")
 }
 
 fn summary(state: Project) -> Text {
@@ -53,6 +61,33 @@ fn steps(state: Project) -> Text {
   }
 
   section("Manufacturing steps", ["Start", "Step", "State", "Waiting for"], rows)
+}
+
+table state_label(state: go_ahead.State) -> Str {
+  :revoked   => "REVOKED"
+  :suspended => "SUSPENDED"
+  :in_force  => "in force"
+}
+
+fn go_aheads(state: Project) -> Text {
+  var accepted_by = Map<Text, List<Text>>()
+  for step in state.steps.sorted_by(each => each.start) {
+    for number in step.accepts_go_ahead { accepted_by.get_or_insert(number, []).push(step.name) }
+  }
+
+  var rows = List<List<Text>>()
+  for number, listed in state.documents {
+    given = state.go_ahead(listed) else continue
+    rows.push([
+      number,
+      given.revision,
+      transmittal.name(given.transmittal),
+      state_label(given.state),
+      accepted_by.get(number)?.join(", ") else "-",
+    ])
+  }
+
+  section("Go-aheads", ["Document", "Rev", "Transmittal", "State", "Steps"], rows)
 }
 
 fn chase_list(state: Project) -> Text {

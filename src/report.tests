@@ -94,3 +94,28 @@ test "a history shows the days of a revision that the customer still has" {
   expect one_line(document_history("GA-1", project_on(9, []).book.history_of("GA-1"), day(9)))
     .ends_with("A 7 0 T-0001 2021-03-02 -")
 }
+
+test "the go-aheads are the listed documents', with their steps in the report's order" {
+  var state = project_on(9, [listed_at("B", "WP-1"), listed_at("", "MAN-1"), listed_at("A")])
+  _ = state.book.issue(contract, [listed_at("A", "DS-1"), listed_at("A", "WP-1")], day(3))
+  needs: List<Text> = ["GA-1", "MAN-1"]
+  for (name, start) in [("Weld", 30), ("Coat", 30), ("Forge", 20)] {
+    state.steps.push(Step { name, start: day(start), needs, accepts_go_ahead: Set.of(needs) })
+  }
+
+  expect go_aheads(state) == ""
+
+  for number in ["DS-1", "GA-1", "WP-1"] {
+    state.book.record_review(number, "A", review_of(:conditional, 5))
+  }
+
+  state.book.record_comment("GA-1", comment_on("A"))
+  expect go_aheads(state) == """
+
+    GO-AHEADS
+    Document  Rev  Transmittal  State      Steps
+    WP-1      A    T-0002       in force   -
+    GA-1      A    T-0001       SUSPENDED  Forge, Weld, Coat
+
+    """
+}

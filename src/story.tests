@@ -361,6 +361,8 @@ fn compare_report(report: Str, drawings: [Drawing]) {
   expect rows_under(report, "MANUFACTURING STEPS").join(" ")
     == steps_for(drawings).map(step => step_row(step, waiting)).join(" ")
 
+  expect rows_under(report, "GO-AHEADS") == on_list.filter_map(go_ahead_row)
+
   chased = rows_under(report, "CHASE FIRST")
   expected = waiting.sorted_by(
     each => (slack(each) else Int.max_value(), -(each.waited() else 0), -blocked_by(each).size)
@@ -406,6 +408,14 @@ fn step_row(step: Step, waiting: [Drawing]) -> Text {
   }
 
   row
+}
+
+fn go_ahead_row(drawing: Drawing) -> Text? {
+  (trip, state) = try drawing.go_ahead()
+  accepting =
+    steps.filter(step => step.needs.has(drawing.name) and drawing.accepted_by.has(step.name))
+  names: Text = if accepting.is_empty() { "-" } else { accepting.map(step => step.name).join(", ") }
+  "{drawing.name} {trip.revision} T-{trip.bundle.zero_pad(4)} {state} {names}"
 }
 
 fn blocked_by(drawing: Drawing) -> List<Step> {
