@@ -22,6 +22,7 @@ pub data Document {
   revision: Text,  // This is empty until there's a first revision.
   file: Text,
   review_days: u16,
+  resubmit_days: u16,
   content: Content = :not_named,
   answers: Map<CommentId, Answer> = Map(),
 }

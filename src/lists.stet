@@ -11,6 +11,7 @@ import ./sheet { Invalid, Row, Sheet, each_row }
 import ./transmittal { Contract }
 
 const default_review_days: u16 = 14
+const default_resubmit_days: u16 = 14
 
 pub fn read_contract(source: Sheet, edit problems: List<Text>) -> Contract? {
   known_problems = problems.size
@@ -73,7 +74,8 @@ fn document_in(row: Row, book: Ledger) -> Document {
     title: row.required("title"),
     revision: if row.has("revision") { reviews.revision_in(row, book) } else { "" },
     file: if row.has("file") { file_in(row) } else { "" },
-    review_days: if row.has("review_days") { review_days_in(row) } else { default_review_days },
+    review_days: days_in(row, "review_days") else default_review_days,
+    resubmit_days: days_in(row, "resubmit_days") else default_resubmit_days,
   }
 }
 
@@ -86,12 +88,11 @@ fn file_in(row: Row) -> Text {
   file
 }
 
-fn review_days_in(row: Row) -> u16 {
-  if row.text("review_days").to_int() is some(number) and u16.of(number) is some(days) {
-    return days
-  }
+fn days_in(row: Row, column: Str) -> u16? {
+  if not row.has(column) { return none }
+  if row.text(column).to_int() is some(number) and u16.of(number) is some(days) { return days }
 
-  fail Invalid { message: "review_days has to be a whole number from 0 to {u16.max_value()}" }
+  fail Invalid { message: "{column} has to be a whole number from 0 to {u16.max_value()}" }
 }
 
 // Gives each listed document its answers, and returns the comments that are answered on those that

@@ -34,6 +34,16 @@ test "each mistake in the document list is named" {
     == "x.csv, row 2: review_days has to be a whole number from 0 to 65535"
 }
 
+test "resubmit_days is checked like review_days, and is 14 if blank" {
+  var problems = List<Text>(), text = "document,title,revision,file,review_days,resubmit_days\n"
+  for at, cell in ["", "0", "65535", "-1", "65536", "two"] { text.add("D{at},Valve,,,21,{cell}\n") }
+  documents = read_documents(sheet_of(text), Ledger.new(), edit problems)
+  expect documents.map((_, listed) => listed.resubmit_days) == [14, 0, 65535]
+  expect problems == [5, 6, 7].map(
+    row => "x.csv, row {row}: resubmit_days has to be a whole number from 0 to 65535"
+  )
+}
+
 test "a document whose number has lost its leading zeros isn't taken for a new one" {
   var book = Ledger.new()
   _ = book.issue(contract, [listed_at("A", "0100")], day(1))

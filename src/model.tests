@@ -26,6 +26,7 @@ pub data Drawing {
 
   // What's in the project's folder.
   review_days: Int,
+  resubmit_days: Int = 2,
   is_on_list: Bool = true,
   accepted_by: List<Text> = [],  // The steps that accept a go-ahead on it.
   listed: Int = 1,
@@ -94,6 +95,13 @@ pub fn Drawing.go_ahead(self) -> (Trip, Text)? {
   if is_revoked { return (trip, "REVOKED") }
   if @open_comments().any(label => not @is_answered(label)) { return (trip, "SUSPENDED") }
   (trip, "in force")
+}
+
+// The last day for resubmitting, if the supplier is to be reminded of one.
+pub fn Drawing.resubmit_by(self) -> Int? {
+  (trip, state) = try @go_ahead()
+  if state == "REVOKED" or @holder() != :supplier { return none }
+  (try trip.decision).returned + @resubmit_days
 }
 
 // Whether it holds up a step that needs it.

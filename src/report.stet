@@ -117,23 +117,27 @@ fn next_action(state: Project, listed: Document) -> Text {
   match listed.standing(past) {
     :approved => panic("an approved document isn't chased")
     :with_customer => review_action(listed, past, state.today)
-    :ready(_) => "send rev {listed.revision}, which the next run bundles"
-    :held(hold) => remedy(hold, listed, past)
+    :ready(_) => "send rev {listed.revision}, which the next run bundles{reminder(state, listed)}"
+    :held(hold) => remedy(hold, listed, past) + reminder(state, listed)
   }
+}
+
+// Says when a conditional revision has to be resubmitted, unless its go-ahead has been revoked.
+fn reminder(state: Project, listed: Document) -> Text {
+  given = state.go_ahead(listed) else return ""
+  if given.state == :revoked { return "" }
+  " (resubmission {due_in(listed.resubmit_days - time.days_between(given.returned, state.today))})"
+}
+
+fn due_in(days_left: Int) -> Text {
+  if days_left == 0 { return "due today" }
+  span = days_left.abs().with_noun("day", "days")
+  if days_left < 0 { "{span} overdue" } else { "due in {span}" }
 }
 
 fn review_action(listed: Document, past: History, today: time.Date) -> Text {
   latest = past.rounds.last() else panic("the customer has a revision")
-  left = project.days_until_due(listed, latest, today)
-  span = left.abs().with_noun("day", "days")
-  due: Text = if left < 0 {
-    "{span} overdue"
-  } else if left == 0 {
-    "due today"
-  } else {
-    "due in {span}"
-  }
-
+  due = due_in(project.days_until_due(listed, latest, today))
   is_next_waiting = not listed.revision.is_empty() and not past.has_sent(listed.revision)
   waiting: Text = if is_next_waiting { " (rev {listed.revision} waits)" } else { "" }
   "review rev {latest.revision} from {transmittal.name(latest.transmittal)}, {due}{waiting}"

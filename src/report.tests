@@ -119,3 +119,32 @@ test "the go-aheads are the listed documents', with their steps in the report's 
 
     """
 }
+
+test "resubmission is due some days after the conditional revision came back" {
+  (today, due) = each((7, "due in 1 day"), (8, "due today"), (10, "2 days overdue"))
+  var state = project_on(today, [])
+  state.book.record_review("GA-1", "A", review_of(:conditional, 5))
+  listed = Document { ..listed_at("A"), resubmit_days: 3 }
+  expect next_action(state, listed) == "replace rev A (resubmission {due})"
+
+  state.book.record_comment("GA-1", comment_on("A"))
+  expect next_action(state, listed) == "replace rev A, and answer 1 comment (resubmission {due})"
+}
+
+test "a withdrawal doesn't move the resubmission's date, and a rejection removes it" {
+  var state = project_on(9, [])
+  state.book.record_review("GA-1", "A", review_of(:conditional, 5))
+  expect next_action(state, listed_at("B"))
+    == "send rev B, which the next run bundles (resubmission due in 10 days)"
+
+  _ = state.book.issue(contract, [listed_at("B")], day(6))
+  expect next_action(state, listed_at("B")) == "review rev B from T-0002, due in 11 days"
+
+  (verdict, ending) = each(
+    (history.Verdict.withdrawn, " (resubmission due in 10 days)"),
+    (history.Verdict.conditional, " (resubmission due in 13 days)"),
+    (history.Verdict.rejected, ""),
+  )
+  state.book.record_review("GA-1", "B", review_of(verdict, 8))
+  expect next_action(state, listed_at("B")) == "replace rev B{ending}"
+}

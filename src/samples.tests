@@ -47,6 +47,7 @@ pub fn listed_at(revision: Str, number: Str = "GA-1") -> Document {
     revision,
     file: "ga.pdf",
     review_days: 14,
+    resubmit_days: 14,
     content: :present("hash of {revision}"),
   }
 }

@@ -64,7 +64,10 @@ fn Story.play(edit self, event: Event, at: Int) {
     :edit_file => drawing.file = "edited at {@serial}"
     :restore_file => if @rng.choice(drawing.trips) is some(trip) { drawing.file = trip.file }
     :lose_file => drawing.file = if @rng.below(2) == 0 { none } else { "" }
-    :change_period => drawing.review_days = [0, 3, 3, 5, 5][@rng.below(5)]
+    :change_period => {
+      drawing.review_days = [0, 3, 3, 5, 5][@rng.below(5)]
+      drawing.resubmit_days = @rng.below(8)
+    }
     :change_steps => {
       drawing.accepted_by = []
       for step in steps {
@@ -165,11 +168,12 @@ fn Story.correct_and_reread(edit self, at: Int) {
 }
 
 fn Story.write_folder(self) {
-  var list = "document,title,revision,file,review_days\n"
+  var list = "document,title,revision,file,review_days,resubmit_days\n"
   var answers = "document,revision,comment_no,answer\n"
   for drawing in @drawings {
     if drawing.is_on_list {
-      list.add("{drawing.name},Part,{drawing.listed},{drawing.name}.pdf,{drawing.review_days}\n")
+      periods = "{drawing.review_days},{drawing.resubmit_days}"
+      list.add("{drawing.name},Part,{drawing.listed},{drawing.name}.pdf,{periods}\n")
     }
 
     for label, answer in drawing.answers {
@@ -369,6 +373,8 @@ fn compare_report(report: Str, drawings: [Drawing]) {
   )
   expect chased.map(row => without_to_do(row)) == expected.map(chase_row)
   for at, each in expected {
+    expect chased[at].cut_text(" (resubmission ").1
+      == each.resubmit_by().map(last => "{due_in(last - each.today())})")
     if each.trips.last() is some(trip) and trip.decision is none {
       due = due_in(each.due(trip) - each.today())
       expect chased[at].contains(
