@@ -3,6 +3,7 @@ import server/scenarios {
   CommandResult, check_all_or_nothing, check_concurrent, main_host, read_file, remove_file,
   run_command, write_file,
 }
+import ./go_ahead_example
 import ./story
 import ./worked_example
 
@@ -403,6 +404,10 @@ test "the program agrees with the owner's worked example" with scenarios {
   scenarios.run(main, autostart: false, () => worked_example.compare_commands())
 }
 
+test "the program agrees with the owner's example of go-aheads" with scenarios {
+  scenarios.run(main, autostart: false, () => go_ahead_example.compare_commands())
+}
+
 test "a stray space in a step's name doesn't release it" with scenarios {
   with_project(() => {
     first_round()
@@ -641,5 +646,23 @@ test "a conditional verdict is recorded, shown and corrected like the others" wi
     write_file("p/reviews/1.csv", "{review_headings}GA-1,A,2021-03-05,approved,,\n")
     expect on_day(7, "run p").stderr.contains("is already recorded as conditional on 2021-03-05")
     expect on_day(7, "run p --reread GA-1").stdout.contains("Forge  released")
+  })
+}
+
+test "removing a rejection's sheet doesn't bring back a go-ahead, unless it's reread"
+    with scenarios {
+  with_project(() => {
+    write_file("p/steps.csv", "step,start,document,Go ahead\nForge,2021-03-20,GA-1,yes\n")
+    _ = on_day(1, "run p")
+    write_file("p/reviews/1.csv", "{review_headings}GA-1,A,2021-03-05,conditional,,\n")
+    list_revision_b()
+    expect on_day(6, "run p").stdout.contains("Forge  conditional")
+
+    write_file("p/reviews/2.csv", "{review_headings}GA-1,B,2021-03-07,rejected,,\n")
+    _ = on_day(7, "run p")
+    remove_file("p/reviews/2.csv")
+    stopped = on_day(8, "run p").stdout
+    expect stopped.contains("Forge  BLOCKED") and stopped.contains("REVOKED")
+    expect on_day(8, "run p --reread GA-1").stdout.contains("Forge  conditional")
   })
 }
