@@ -23,8 +23,8 @@ def write(name, heading, rows):
 
 os.makedirs("p/reviews")
 write("project.csv", "project,supplier,customer", ["Large,Us,Them"])
-write("steps.csv", "step,start,document",
-      [f"Step {step},2021-06-01,{n}" for step in range(200) for n in NUMBERS[step % 40::40]])
+write("steps.csv", "step,start,document,go_ahead",
+      [f"Step {step},2021-06-01,{n},yes" for step in range(200) for n in NUMBERS[step % 40::40]])
 
 answers = []
 for revision in range(1, 5):
@@ -37,13 +37,17 @@ for revision in range(1, 5):
     big = bytes([revision]) * 20_000_000
     Path("p/DOC-0000.pdf").write_bytes(big)
 
-    assert submittals(day, "run", "p").startswith(f"Issued T-000{revision}.")
+    report = submittals(day, "run", "p")
+    assert report.startswith(f"Issued T-000{revision}.")
+    assert report.count("conditional" if revision == 3 else "BLOCKED") == 200
+    assert report.count("in force") == (len(NUMBERS) if revision == 3 else 0)
+    assert report.count("REVOKED") == (len(NUMBERS) if revision == 4 else 0)
     bundle = Path(f"p/issued/T-000{revision}")
     assert len(os.listdir(bundle / "files")) == len(NUMBERS)
     assert (bundle / "files/DOC-0000.pdf").read_bytes() == big
     assert hashlib.sha256(big).hexdigest() in (bundle / "cover.html").read_text()
 
-    verdict = "approved" if revision == 4 else "rejected"
+    verdict = ["rejected", "conditional", "rejected", "approved"][revision - 1]
     comments = [(n, comment) for n in NUMBERS for comment in range(5)]
     write(f"reviews/{revision}.csv", "document,revision,returned,verdict,comment_no,comment",
           [f"{n},{revision},{day + 3}.3.2021,{verdict},{comment},Why?" for n, comment in comments])
