@@ -1,5 +1,5 @@
 # submittals
-Tracks the drawings and procedures that a customer has to approve. Each run reads the document list and the returned review sheets, bundles the eligible revisions under a numbered cover sheet, and reports which manufacturing steps are released, which are blocked and what to chase first.
+Tracks the drawings and procedures that a customer has to approve. Each run reads the document list and the returned review sheets, bundles the eligible revisions under a numbered cover sheet, and reports which manufacturing steps are released, which may go ahead on a conditional approval, which are blocked and what to chase first.
 
 Build it with `stet build`, which writes tmp/main. Copy that to your PATH as `submittals`.
 
@@ -50,7 +50,7 @@ Sheets are CSV in UTF-8, with commas or semicolons, and may have other columns t
 | You keep | Columns | |
 |-|-|-|
 | project.csv | project, supplier, customer | One row, for the cover sheets |
-| documents.csv | document, title, revision, file, and optionally review_days | Listing a revision and its file offers it for sending. A review takes 14 days unless you say. Changing review_days can extend a review that's under way, but can't make it shorter than its cover sheet says |
+| documents.csv | document, title, revision, file, and optionally review_days and resubmit_days | Listing a revision and its file offers it for sending. A review takes 14 days unless you say. Changing review_days can extend a review that's under way, but can't make it shorter than its cover sheet says |
 | steps.csv | step, start, document, and optionally go_ahead | A row for each document that a step needs. go_ahead is `yes`, `no` or blank |
 | reviews/*.csv | document, revision, returned, verdict, comment_no, comment | The verdict is `approved`, `conditional`, `rejected` or `withdrawn`. Further comments get a row each |
 | answers.csv | document, revision, comment_no, answer | The revision is the one that was commented on. Keep each answer until it's approved |
@@ -63,10 +63,47 @@ A document whose number and file both change is a new document, and goes out wit
 
 The program keeps ledger.json, which is its memory, and issued/, which has a folder to send for each transmittal: cover.html, copies of the files and a blank review sheet. Back them up together, and don't edit them.
 
+## Going ahead on a conditional approval
+When the customer returns "go ahead, work in the comments, and resubmit", enter the verdict `conditional`. It isn't an approval. As after a rejection, the turn and the days are the supplier's, no comment closes, and a new revision is needed.
+
+A document's latest conditional revision has a *go-ahead*, unless a later revision has been approved. Its state is the first of these that fits:
+
+| State | When |
+|-|-|
+| `REVOKED` | A later revision has been rejected |
+| `SUSPENDED` | An open comment of the document is unanswered. Answer it in answers.csv, and the work can go on |
+| `in force` | Otherwise |
+
+The workshop works from the issued copy. So listing, sending or withdrawing another revision doesn't itself affect a go-ahead, nor does changing or removing the listed file.
+
+To let a step accept a go-ahead on a document, write `yes` under go_ahead in that row of steps.csv. Capitals don't matter, and if the step has several rows for the document, all must say `yes`. A document blocks a step unless it's approved, or has a go-ahead in force that the step accepts. A step is `released` when all of its documents are approved. Otherwise it's `conditional` if none blocks it, and else `BLOCKED`.
+```
+MANUFACTURING STEPS
+Start       Step     State        Waiting for
+2026-11-23  Forge    conditional
+2026-11-30  Weld     BLOCKED      supplier: GA-100
+2026-12-07  Machine  BLOCKED      supplier: GA-100, MDS-110
+2026-12-21  Test     BLOCKED      supplier: GA-100
+
+GO-AHEADS
+Document  Rev  Transmittal  State      Steps
+GA-100    A    T-0001       SUSPENDED  Weld, Machine
+MDS-110   A    T-0001       in force   Forge
+
+CHASE FIRST
+Document  Turn      Slack  Waited  Blocks   To do
+GA-100    supplier      4       2  Weld +2  replace rev A, and answer 1 comment (resubmission due in 12 days)
+MDS-110   supplier     11       3  Machine  replace rev A (resubmission due in 2 days)
+```
+GO-AHEADS tells the workshop which copy in issued/ to use, and which work to stop. It has a row for each listed document with a go-ahead, and *Steps* are those that accept it.
+
+The document is still chased, but its Blocks, its Slack and its place count only the steps that it blocks. Resubmission is due resubmit_days after the conditional revision was returned, or 14 days if documents.csv doesn't say. "To do" shows that while it's the supplier's turn, unless the go-ahead is revoked. Sending a revision and withdrawing it doesn't move the date.
+
 ## What's proved
 The proofs are about the ledger, and about what's decided from the sheets once they've been read. Reading the files and printing the results are only tested.
 
 - **Approval.** A document counts as approved exactly when the last revision in its history was approved, is the one listed, and has the checksum of the file. A step is released exactly when all of its documents are approved.
+- **Go-aheads.** A document has a go-ahead exactly when it has a conditional revision with no later approval. It names the latest such revision, with its transmittal and day of return, and its state is as in the table above. A step is conditional exactly when it isn't released, and each of its documents is approved or has a go-ahead in force that the step accepts. A blocked step waits for exactly the documents that block it. A conditional verdict never releases a step or closes a comment, and the days from it to the next submission are the supplier's. Reading which steps accept a go-ahead, the rows of GO-AHEADS and the resubmission's date are only tested.
 - **Reviews.** The ledger accepts a verdict exactly when its revision had been sent by then and has no other verdict. It accepts a comment exactly when its revision has a verdict and no other comment with that number. Entering a row's verdict or comment puts it under the document and revision that the row names, and changes nothing else. That every row of every sheet is entered, or else reported as a mistake, is only tested, and so is the rule that two comments are the same if only their kind of line break differs.
 - **Comments.** A recorded comment closes exactly when the customer approves a revision that went out with an answer to that very comment. Every bundled revision carries the supplier's answer to each recorded comment that's open, and none of those answers is one that the program recognizes as a spreadsheet's error. Recognizing one, and matching the rows of answers.csv to the comments, are only tested.
 - **Open comments.** The report's list has every recorded comment that's open and unanswered, even if its document is off the list. It has none that's closed, and an answered one only if its document is listed. Looking up whether a comment has an answer, and the order of the rows, are only tested.
@@ -81,4 +118,4 @@ The proofs are about the ledger, and about what's decided from the sheets once t
 
 **Only tested, besides what's named above:** what the reports, the cover sheets and the blank review sheets say, that the files in issued/ are left alone, that two runs take turns, and that a kill, a power cut or a failing disk leaves a whole bundle or none.
 
-The whole program is also compared with a day-by-day model (src/model.tests), on made-up stories of two drawings (src/story.tests). They include late and contradictory reviews, reused comment numbers, removed sheets, files and answers, earlier revisions that are listed again, spreadsheets' errors, each kind of line break, changed review periods, documents that leave the list, and `--reread`.
+The whole program is also compared with a day-by-day model (src/model.tests), on made-up stories of two drawings (src/story.tests). They include late and contradictory reviews, reused comment numbers, removed sheets, files and answers, earlier revisions that are listed again, spreadsheets' errors, each kind of line break, changed review periods, go-aheads and the steps that accept them, documents that leave the list, and `--reread`.
