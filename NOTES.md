@@ -1,7 +1,7 @@
 # Notes
 
 ## Open questions
-- **Should a step that accepts a go-ahead also go on with an approved revision, once a newer one is listed?** Today it's `BLOCKED`, though it would stay `conditional` if that revision had only been approved conditionally. So the better verdict stops the workshop sooner.
+- **May a bundle go out after one of its revisions has been withdrawn?** Today a date in dispatches.csv is a mistake if any revision in that bundle came back before it, whatever the verdict, since its days would break rule 4. So if Friday's bundle goes out on Tuesday, a withdrawal on Monday has to be dated Tuesday too. Once that withdrawal is final, Monday is the latest date that the bundle can have.
 
 ## Rules that must always hold
 1. An approval counts only for the revision that the customer reviewed.
@@ -11,22 +11,25 @@
 5. An issued cover sheet never changes, and its number is never used again.
 6. The customer is never sent the same revision twice.
 7. A run that is cut short issues a whole bundle or none.
-8. A review is never called overdue before the period on its cover sheet has run out. The exception is a revision that was sent before the ledger kept that period, which has the list's.
+8. A review is never called overdue before the period on its cover sheet has run out, counted from the day that it was sent. The exception is a revision that was sent before the ledger kept that period, which has the list's.
 9. The report shows every recorded comment that is open and unanswered.
 10. A revision is never bundled on the strength of a spreadsheet's error, as README.md defines one.
 11. A step is `conditional` only when each of its documents is approved, or has a go-ahead in force that this step accepts.
 12. A go-ahead is only for the revision that got the verdict. It's never in force once a later revision has been rejected, or while an open comment of its document is unanswered.
 13. A conditional verdict never makes a step `released`, closes a comment or leaves a day uncharged.
+14. A date that's accepted in dispatches.csv never changes what's approved, which steps may start, or what goes into a bundle.
 
 ## Other rules
-- Days are calendar days. A day belongs to whoever holds the document when it ends. So the day of sending is the customer's, the day of return is the supplier's, and today isn't charged yet. A bundle counts as sent on the day of its run.
+- Days are calendar days. A day belongs to whoever holds the document when it ends. So the day of sending is the customer's, the day of return is the supplier's, and today isn't charged yet. A bundle counts as sent on its date in dispatches.csv, or else on the day of its run.
+- The days that a bundle waited to go out are the supplier's, but nobody's for a document's first revision, or after an approval.
+- A date in dispatches.csv can't be after the return of any revision in that bundle, whether the review is recorded or only in a sheet. The mistake names the row of dispatches.csv.
 - The days between an approval and the next submission are nobody's.
 - Today is the machine's local date. It can't be before anything in the ledger or in a review sheet, and a run can't be dated in the future.
 - A run may be dated in the past, since that's how a project's earlier history is entered. Its cover sheet gets that date.
 - `approved` releases manufacturing, even with comments. They have to be answered before any later revision goes out.
 - A new revision waits for the one that the customer has. To take that one back, enter the verdict `withdrawn` for it.
 - A review that's under way has the longer of its cover sheet's period and the list's, for its due date and throughout its slack. A revision that waits behind it has the list's.
-- Listing a new revision of an approved document blocks its steps at once. So does changing or removing the approved revision's file.
+- Listing a new revision of an approved document blocks its steps at once, even those that accept a go-ahead. So does changing or removing the approved revision's file.
 - A go-ahead goes by answers.csv as it is now. So removing an open comment's answer suspends it, even if that answer has gone out on a cover sheet.
 - An overdue resubmission doesn't end a go-ahead. Its due date goes by the list's resubmit_days as it is now.
 - Listing an earlier revision again doesn't bring back its approval, even if the later one was withdrawn.
