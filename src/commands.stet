@@ -84,8 +84,8 @@ pub fn show_status(folder: Path, request: Request, edit warnings: List<Text>) ->
 pub fn show_history(folder: Path, name: Str, request: Request, edit warnings: List<Text>) -> Text {
   state = inspect(folder, request, edit warnings)
   number = sheet.to_code(name)
-  past = state.book.histories.get(number) else fail never_sent(name)
-  report.document_history(number, past, state.today)
+  if not state.book.histories.has(number) { fail never_sent(name) }
+  report.document_history(number, state.dated_history(number), state.today)
 }
 
 fn never_sent(name: Str) -> Refused { Refused { problems: ["{name} has never been sent"] } }

@@ -29,3 +29,16 @@ test "a day on which the document changes hands three times is charged once" {
 test "leap days count, however far away today is" {
   expect in_total(sent_once(), Date { year: 2421, month: 3, day: 1 }) == Days { customer: 146_097 }
 }
+
+test "nobody is charged while a first revision waits to go out" {
+  past = sent_once().as_dispatched(Map.of_pairs([(1, day(4))]))
+  expect in_total(past, day(9)) == Days { customer: 5 }
+}
+
+test "the supplier is charged while a later revision waits to go out, except after an approval" {
+  verdict = each(history.Verdict.all)
+  var past = reviewed_once(verdict)
+  past.submit(Round { ..round_of("B", 6), transmittal: 2 })
+  expect in_total(past.as_dispatched(Map.of_pairs([(2, day(10))])), day(12))
+    == Days { customer: 6, supplier: if verdict == :approved { 0 } else { 5 } }
+}

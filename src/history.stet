@@ -29,7 +29,7 @@ pub data Round {
   revision: Text,
   sha256: Text,
   transmittal: Size,
-  sent: Date,
+  sent: Date,                // In the ledger, this is the day of its bundle's run.
   review_days: u16? = none,  // The period on its cover sheet, which an older ledger lacks.
   replies: List<Reply> = [],
   review: Review? = none,
@@ -248,4 +248,41 @@ pub fn History.forget_latest_review(edit self) {
   edit latest = @rounds[@rounds.size - 1]
   latest.review = none
   @comments.retain(comment => comment.id.revision != latest.revision)
+}
+
+// The days on which bundles really went out, by transmittal number.
+pub type Dispatches = Map<Size, Date>
+
+// The date is neither before its bundle's run nor after its return.
+pub fn Round.could_go_out(self, date: Date) -> Bool {
+  @sent.day_number() <= date.day_number() <= (@review?.returned else date).day_number()
+}
+
+pub fn History.fits(self, dispatches: Dispatches) -> Bool {
+  @rounds.all(round => round.could_go_out(dispatches.get(round.transmittal) else round.sent))
+}
+
+// Each revision has its bundle's date, if it has one, and nothing else has changed.
+pub spec fn is_redated(was: History, now: History, dispatches: Dispatches) -> Bool {
+  now.comments == was.comments
+    and now.rounds.size == was.rounds.size
+    and every at, round in was.rounds {
+      now.rounds[at]
+        == if dispatches.get(round.transmittal) is some(sent) {
+          Round { ..round, sent }
+        } else {
+          round
+        }
+    }
+}
+
+// The history as if each bundle had been issued on the day that it went out.
+pub fn History.as_dispatched(self, dispatches: Dispatches) -> History {
+  require @fits(dispatches)
+
+  claim is_redated(self, result, dispatches)
+
+  rounds =
+    @rounds.map(round => Round { ..round, sent: dispatches.get(round.transmittal) else round.sent })
+  History { rounds, comments: @comments }
 }

@@ -2,7 +2,7 @@
 import time { Date, days_between }
 import ./document { Document, Standing }
 import ./go_ahead { GoAhead }
-import ./history { Comment, CommentId, History, Round }
+import ./history { Comment, CommentId, Dispatches, History, Round }
 import ./ledger { Ledger }
 import ./transmittal { Contract }
 
@@ -21,6 +21,9 @@ pub data Project {
   steps: List<Step>,
   book: Ledger,
 
+  // These stay out of the ledger, so that removing one brings back the day of the run.
+  dispatches: Dispatches = Map(),
+
   // The comments that answers.csv answers on documents that are off the list, by document number.
   answered_off_list: Set<(Text, CommentId)>,
 }
@@ -28,6 +31,13 @@ pub data Project {
 // Each document is filed under its own number, so a step can't be released by another's approval.
 pub spec fn is_by_number(documents: Map<Text, Document>) -> Bool {
   every number, listed in documents { listed.number == number }
+}
+
+// The history to count days from. Approvals, steps and bundles go by the ledger's own.
+pub fn Project.dated_history(self, number: Str) -> History {
+  claim history.is_redated(@book.history_of(number), result, @dispatches)
+
+  @book.history_of(number).as_dispatched(@dispatches)
 }
 
 pub fn Project.standing(self, listed: Document) -> Standing {
@@ -199,7 +209,7 @@ pub fn Project.chase_list(self) -> List<Chase> {
   var list = List<Chase>()
   for number, listed in @documents {
     if @standing(listed) is :approved { continue }
-    past = @book.history_of(number)
+    past = @dated_history(number)
     blocked = steps_by_need.get(number) else []
     days_left = blocked.first().map(at => days_between(@today, steps[at].start))
     list.push(Chase {

@@ -101,3 +101,11 @@ test "a document with a go-ahead is chased for just the steps that it blocks" {
   state.book.record_comment("GA-1", comment_on("A"))
   expect state.order() == "GA-1:-3 WP-1:7 MAN-1:"
 }
+
+test "slack and waiting count from the day that the bundle went out" {
+  var state = project_on(9, [step_on(40, ["GA-1"])])
+  expect state.chase_list()[0].slack == 24 and state.chase_list()[0].waited == 7
+
+  state.dispatches[1] = day(6)
+  expect state.chase_list()[0].slack == 20 and state.chase_list()[0].waited == 3
+}

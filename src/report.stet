@@ -113,7 +113,7 @@ fn chase_list(state: Project) -> Text {
 }
 
 fn next_action(state: Project, listed: Document) -> Text {
-  past = state.book.history_of(listed.number)
+  past = state.dated_history(listed.number)
   match listed.standing(past) {
     :approved => panic("an approved document isn't chased")
     :with_customer => review_action(listed, past, state.today)
@@ -179,7 +179,7 @@ fn open_comments(state: Project) -> Text {
 fn days_held(state: Project) -> Text {
   var rows = List<List<Text>>()
   for number in state.all_numbers() {
-    held = days.in_total(state.book.history_of(number), state.today)
+    held = days.in_total(state.dated_history(number), state.today)
     counts: List<Text> = [number, "{held.customer}", "{held.supplier}"]
     details: List<Text> = if state.documents.get(number) is some(listed) {
       [listed.revision, turn(state.standing(listed)), listed.title]

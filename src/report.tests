@@ -35,6 +35,12 @@ test "a review is overdue from the day after its last" {
     == "review rev A from T-0001, 1 day overdue (rev B waits)"
 }
 
+test "a review's period starts on the day that its bundle went out" {
+  (today, due) = each((6, "due in 14 days"), (20, "due today"), (21, "1 day overdue"))
+  state = Project { ..project_on(today, []), dispatches: Map.of_pairs([(1, day(6))]) }
+  expect next_action(state, listed_at("A")) == "review rev A from T-0001, {due}"
+}
+
 test "a rejected revision asks for its answers too" {
   var state = project_on(9, [])
   state.book.record_review("GA-1", "A", review_of(:rejected, 5))
