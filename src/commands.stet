@@ -93,9 +93,9 @@ fn never_sent(name: Str) -> Refused { Refused { problems: ["{name} has never bee
 pub fn show_cover(folder: Path, name: Str) -> Text {
   _lock = io.lock("{folder}/", shared: true)
   book = archive.load(folder)
-  wanted = transmittal.number_of(name.upper_ascii()) else name.to_int()
-  if wanted is some(number) and 1 <= number <= book.covers.size { return book.covers[number - 1] }
-  fail Refused { problems: ["there's no transmittal {name}"] }
+  number = book.find_transmittal(name)
+    else fail Refused { problems: ["there's no transmittal {name}"] }
+  book.covers[number - 1]
 }
 
 fn inspect(folder: Path, request: Request, edit warnings: List<Text>) -> Project {

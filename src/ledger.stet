@@ -66,6 +66,12 @@ pub fn Ledger.history_of(self, number: Str) -> History {
   @histories.get(number) else History.new()
 }
 
+// The number of an issued transmittal, which is written as T-0002, t-0002 or 2.
+pub fn Ledger.find_transmittal(self, name: Str) -> Size? {
+  number = try (transmittal.number_of(name.upper_ascii()) else name.to_int())
+  if 1 <= number <= @covers.size { number } else { none }
+}
+
 // The two ledgers agree on every document but this one.
 pub spec fn keeps_others(was: Ledger, now: Ledger, number: Str) -> Bool {
   every other: Text {

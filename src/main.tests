@@ -666,3 +666,49 @@ test "removing a rejection's sheet doesn't bring back a go-ahead, unless it's re
     expect on_day(8, "run p --reread GA-1").stdout.contains("Forge  conditional")
   })
 }
+
+fn dispatch(rows: Str) { write_file("p/dispatches.csv", "transmittal,sent\n{rows}") }
+
+test "a run doesn't remember a dispatch date" with scenarios {
+  with_project(() => {
+    first_round()
+    (before, book) = (on_day(6, "run p"), contents("p/ledger.json"))
+    for sent in [5, 3] {
+      dispatch("1,{sent}.3.2021")
+      expect report.one_line(on_day(6, "run p").stdout).contains("GA-1 {5 - sent} 1 A supplier")
+      expect contents("p/ledger.json") == book
+    }
+
+    if each(false, true) { dispatch("") } else { remove_file("p/dispatches.csv") }
+    expect on_day(6, "run p") == before
+  })
+}
+
+test "a bundle can't be given a date by the run that issues it" with scenarios {
+  with_project(() => {
+    dispatch("1,2021-03-01")
+    expect on_day(1, "run p") == refusal("dispatches.csv, row 2: transmittal 1 hasn't been issued")
+    expect read_file("p/ledger.json") is none and read_file("p/issued/T-0001/cover.html") is none
+  })
+}
+
+test "a dispatch date after a return is a mistake until the review is corrected" with scenarios {
+  with_project(() => {
+    _ = on_day(1, "run p")
+    write_file("p/reviews/1.csv", "{review_headings}WP-1,A,2021-03-03,approved,,\n")
+    if each(false, true) {
+      _ = on_day(3, "run p")
+      remove_file("p/reviews/1.csv")
+    }
+
+    dispatch("1,2021-03-04")
+    expect on_day(9, each("run p", "report p", "history p GA-1")) == refusal(
+      "dispatches.csv, row 2: T-0001 can't have gone out on 2021-03-04, "
+        + "since WP-1 revision A came back on 2021-03-03"
+    )
+    expect run_command("cover p 1").stdout == contents("p/issued/T-0001/cover.html")
+
+    write_file("p/reviews/1.csv", "{review_headings}WP-1,A,2021-03-08,approved,,\n")
+    expect report.one_line(on_day(9, "run p --reread WP-1").stdout).contains("WP-1 4 0 A approved")
+  })
+}

@@ -3,6 +3,7 @@ import codec
 import io
 import sha256
 import time { Date }
+import ./dispatches
 import ./document { Content, Document }
 import ./ledger { Ledger }
 import ./lists
@@ -44,6 +45,12 @@ pub fn read_project(
     Set()
   }
 
+  sent_on = if io.exists("{folder}/dispatches.csv") {
+    dispatches.read_dates(read_sheet(folder, "dispatches.csv"), book, today, edit problems)
+  } else {
+    Map()
+  }
+
   if not problems.is_empty() { fail Refused { problems } }
 
   for _, edit listed in documents {
@@ -60,6 +67,7 @@ pub fn read_project(
     documents,
     steps,
     book,
+    dispatches: sent_on,
     answered_off_list,
   }
 }
