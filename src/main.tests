@@ -3,6 +3,7 @@ import server/scenarios {
   CommandResult, check_all_or_nothing, check_concurrent, main_host, read_file, remove_file,
   run_command, write_file,
 }
+import ./dispatch_example
 import ./go_ahead_example
 import ./story
 import ./worked_example
@@ -406,6 +407,10 @@ test "the program agrees with the owner's worked example" with scenarios {
 
 test "the program agrees with the owner's example of go-aheads" with scenarios {
   scenarios.run(main, autostart: false, () => go_ahead_example.compare_commands())
+}
+
+test "the program agrees with the owner's example of dispatch dates" with scenarios {
+  scenarios.run(main, autostart: false, () => dispatch_example.compare_commands())
 }
 
 test "a stray space in a step's name doesn't release it" with scenarios {
