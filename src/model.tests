@@ -56,6 +56,26 @@ fn Drawing.hand_over(edit self, from: Int, side: Holder) {
   for day in from..=@today() { @holders[day - 1] = side }
 }
 
+// As if each bundle in `dates` had been issued on its day there. While it waited, the drawing
+// stayed with whoever had it before.
+pub fn Drawing.as_dispatched(self, dates: Map<Int, Int>) -> Drawing {
+  var delayed = copy self, side: Holder = :nobody
+  for at, trip in @trips {
+    sent = dates.get(trip.bundle) else trip.sent
+    for day in trip.sent..sent { delayed.holders[day - 1] = side }
+    delayed.trips[at].sent = sent
+    side = if trip.is_approved() { :nobody } else { :supplier }
+  }
+
+  delayed
+}
+
+// Whether this drawing shows that the bundle can't have gone out on that day.
+pub fn Drawing.rules_out(self, bundle: Int, sent: Int) -> Bool {
+  trip = @trips.first_where(each => each.bundle == bundle) else return false
+  sent < trip.sent or sent > (trip.decision?.returned else @today())
+}
+
 pub fn Trip.is_approved(self) -> Bool { @decision?.outcome == :approved }
 
 pub fn Drawing.is_approved(self) -> Bool {

@@ -27,6 +27,9 @@ table Event        | weight: Int {
   look_up_answer   | 2
   remove_answer    | 1
   remove_sheet     | 3
+  dispatch         | 4
+  misdate_bundle   | 1
+  remove_dispatch  | 1
   reread           | 1
   report           | 1
   run              | 7
@@ -44,7 +47,13 @@ const steps: List<Step> = [
   Step { name: "Test", start: 50, needs: ["Y"] },
 ]
 
-type Story { drawings: List<Drawing>, rng: Rng, covers: List<Text> = [], serial: Int = 1 }
+type Story {
+  drawings: List<Drawing>,
+  rng: Rng,
+  covers: List<Text> = [],
+  dispatches: Map<Int, Int> = Map(),  // The day that dispatches.csv gives each bundle.
+  serial: Int = 1,
+}
 
 // Each event has its own `serial`, for the names of sheets and revisions and for what files hold.
 fn Story.play(edit self, event: Event, at: Int) {
@@ -94,12 +103,20 @@ fn Story.play(edit self, event: Event, at: Int) {
     :remove_sheet => if @rng.choice(drawing.papers.keys()) is some(path) {
       discard(edit drawing, path)
     }
+    :dispatch => if drawing.trips.last() is some(trip) {
+      @dispatches[trip.bundle] = min(trip.sent + 1 + @rng.below(4), drawing.today())
+    }
+    :misdate_bundle =>
+      @dispatches[1 + @rng.below(@covers.size + 1)] = @rng.below(drawing.today() + 2)
+    :remove_dispatch => if @rng.choice(@dispatches.keys()) is some(bundle) {
+      _ = @dispatches.swap_remove(bundle)
+    }
     :reread => @correct_and_reread(at)
     :report => @compare("report")
     :run => @compare("run")
     :run_and_look => {
       @compare("run")
-      compare_history(@drawings[at])
+      compare_history(@drawings[at].as_dispatched(@dispatches))
       cover_at = @rng.below(@covers.size)
       expect run_command("cover p {cover_at + 1}").stdout == @covers[cover_at]
     }
@@ -187,6 +204,10 @@ fn Story.write_folder(self) {
   write_file("p/documents.csv", list)
   write_file("p/answers.csv", answers)
 
+  dates = @dispatches.map((bundle, sent) => "{bundle},{day(sent)}\n").join("")
+  write_file("p/dispatches.csv", "transmittal,sent\n{dates}")
+  if dates.is_empty() { remove_file("p/dispatches.csv") }
+
   var plan = "step,start,document,go_ahead\n"
   for step in steps_for(@drawings).reversed() {
     for name in step.needs {
@@ -224,6 +245,12 @@ fn Story.compare(edit self, verb: Str, reread: Int? = none) {
     }
   }
 
+  misdated = @dispatches.keys().filter(
+    bundle => bundle > @covers.size
+      or informed.any(each => each.rules_out(bundle, @dispatches[bundle]))
+  )
+  for _ in misdated { wrong.push("dispatches.csv") }
+
   if not wrong.is_empty() {
     refused = run_command(command)
     expect refused.exit_code == 1 and refused.stdout == ""
@@ -240,6 +267,7 @@ fn Story.compare(edit self, verb: Str, reread: Int? = none) {
       drawing.answers.retain((label, _) => informed[at].comments.has(label))
     }
 
+    @dispatches.retain((bundle, _) => not misdated.has(bundle))
     return @compare(verb, reread)
   }
 
@@ -269,7 +297,7 @@ fn Story.compare(edit self, verb: Str, reread: Int? = none) {
   }
 
   @compare_bundle(sent)
-  compare_report(ran.stdout, informed)
+  compare_report(ran.stdout, informed.map(each => each.as_dispatched(@dispatches)))
 }
 
 // The next bundle has to hold just these drawings, or not exist if there are none.
@@ -477,7 +505,7 @@ pub fn compare_story(seed: u32) {
   story.compare("run")
 
   events = Event.all.flat_map(event => List.filled(event.weight, event))
-  for _ in 0..420 {
+  for _ in 0..460 {
     event = events[story.rng.below(events.size)]
     story.play(event, story.rng.below(2))
   }
