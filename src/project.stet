@@ -96,6 +96,21 @@ pub fn Project.state_of(self, step: Step) -> StepState {
   if blockers.is_empty() { :conditional } else { :blocked(blockers) }
 }
 
+// Dispatch dates have no say in what's approved or ready to bundle, or in which steps may start.
+pub proof fn dates_decide_nothing(state: Project, listed: Document, step: Step) {
+  require state.book.history_of(listed.number).fits(state.dispatches)
+
+  spec undated = Project { ..state, dispatches: Map() }
+
+  claim state.standing(listed) == undated.standing(listed)
+  claim state.state_of(step) == undated.state_of(step)
+
+  // The report's "To do" goes by the dated history, and has to agree.
+  spec (dated, issued) = (state.dated_history(listed.number), state.book.history_of(listed.number))
+  claim document.has_approval(listed, dated) == document.has_approval(listed, issued)
+  claim document.is_eligible(listed, dated) == document.is_eligible(listed, issued)
+}
+
 // The listed documents, and then those that have been sent and taken off the list.
 pub fn Project.all_numbers(self) -> List<Text> {
   @documents.keys() + @book.histories.keys().filter(number => not @documents.has(number))
@@ -236,6 +251,21 @@ pub fn days_until_due(listed: Document, round: Round, today: Date) -> Int {
   claim (result < 0) == (elapsed > listed.review_days and elapsed > (round.review_days else 0))
 
   review_period(listed, round) - days_between(round.sent, today)
+}
+
+// The customer has the whole period from the day that the bundle went out, and no date makes a
+// review overdue sooner than it would have been without one.
+pub proof fn never_overdue_early(state: Project, listed: Document) {
+  require state.book.history_of(listed.number).fits(state.dispatches)
+
+  claim every at, round in state.dated_history(listed.number).rounds {
+    if days_until_due(listed, round, state.today) < 0 {
+      issued = state.book.history_of(listed.number).rounds[at]
+      sent = state.dispatches.get(issued.transmittal) else issued.sent
+      period = max(listed.review_days, issued.review_days else 0)
+      state.today.day_number() > max(sent.day_number(), issued.sent.day_number()) + period
+    }
+  }
 }
 
 // Supposes that the supplier sends the revision at once, and that the customer approves it on the

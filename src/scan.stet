@@ -29,6 +29,12 @@ pub fn read_project(
   claim if succeeds { ledger.remembers_all(old book, result.book) }
   claim if succeeds { project.is_by_number(result.documents) }
 
+  // No dispatch date can make a side's days negative, even with the reviews that were just read.
+  claim if succeeds {
+    result.book.histories.all((_, past) => past.fits(result.dispatches))
+      and result.dispatches.all((_, sent) => sent.day_number() <= today.day_number())
+  }
+
   if book.last_date() is some(last) and today < last {
     fail Refused { problems: ["today can't be {today}, since the ledger goes up to {last}"] }
   }
