@@ -56,3 +56,9 @@ for revision in range(1, 5):
 assert submittals(30, "report", "p").count("released") == 200
 assert "12 by the customer, 6 by the supplier" in submittals(30, "history", "p", "DOC-1999")
 assert submittals(30, "cover", "p", "1") == Path("p/issued/T-0001/cover.html").read_text()
+
+# Each bundle went out two days late, and the sheet says so once for each of its documents.
+write("dispatches.csv", "transmittal,sent,document",
+      [f"{bundle},{bundle * 5 + 2}.3.2021,{n}" for bundle in range(1, 5) for n in NUMBERS])
+assert submittals(30, "run", "p").count("released") == 200
+assert "4 by the customer, 12 by the supplier" in submittals(30, "history", "p", "DOC-1999")
