@@ -54,6 +54,7 @@ Sheets are CSV in UTF-8, with commas or semicolons, and may have other columns t
 | steps.csv | step, start, document, and optionally go_ahead | A row for each document that a step needs. go_ahead is `yes`, `no` or blank |
 | reviews/*.csv | document, revision, returned, verdict, comment_no, comment | The verdict is `approved`, `conditional`, `rejected` or `withdrawn`. Further comments get a row each |
 | answers.csv | document, revision, comment_no, answer | The revision is the one that was commented on. Keep each answer until it's approved |
+| dispatches.csv | transmittal, sent | Optional. The day on which a bundle really went out, as explained below |
 
 A workbook in reviews/ (.xlsx, .xlsm, .xls or .ods) stops the command until you save it as a .csv of the same name, in the same folder.
 
@@ -62,6 +63,22 @@ An answer that is a single word, beginning with `#` and then a letter, is a spre
 A document whose number and file both change is a new document, and goes out without the old number's comments. Those that are open and unanswered stay in the report until answers.csv answers them, as for any document that leaves the list, but they hold back nothing.
 
 The program keeps ledger.json, which is its memory, and issued/, which has a folder to send for each transmittal: cover.html, copies of the files and a blank review sheet. Back them up together, and don't edit them.
+
+## When a bundle goes out late
+A bundle counts as sent on the day of its run. If it waited, say for a signature, enter the real date in dispatches.csv. Write the transmittal as `T-0002`, `t-0002` or `2`.
+```
+transmittal,sent
+T-0002,2026-11-20
+```
+Every revision in that bundle then counts as sent on that date: for the review's due date, Slack, Waited, both sides' days, and Sent in the history. The days that it waited are the supplier's, but nobody's for a document's first revision, or after an approval. The cover sheet keeps the day of the run.
+
+The sheet counts as it stands, and the ledger doesn't remember it, so keep its rows. Edit a row to correct its date, or remove it to bring back the day of the run.
+
+A row is a mistake if:
+- its transmittal hadn't been issued before this command
+- its date is blank, can't be read, is before the day of that bundle's run, or is after today
+- its date is after the day on which a revision in that bundle was returned or withdrawn. If it's a recorded review that has the wrong date, correct that with `--reread`
+- an earlier row gives that transmittal another date. Repeating the same date is fine
 
 ## Going ahead on a conditional approval
 When the customer returns "go ahead, work in the comments, and resubmit", enter the verdict `conditional`. It isn't an approval. As after a rejection, the turn and the days are the supplier's, no comment closes, and a new revision is needed.
@@ -112,10 +129,11 @@ The proofs are about the ledger, and about what's decided from the sheets once t
 - **Days.** Each side's total is the number of days that ended with the document in its hands. From first submission to first approval, or to today if there's none, the two totals add up to all of the days.
 - **Cover sheets.** No command saves a ledger in which an issued cover sheet has changed, gone or moved to another number, and each bundle takes the ledger's next number. A run saves a new cover sheet only after staging its bundle with that same sheet, and moves a bundle into issued/ only after saving the ledger. What the staging and saving write to the disk, and which staged bundles are moved, is only tested.
 - **Due dates.** A review counts as overdue exactly when both the list's period and the one that it was bundled with have run out. A revision that was sent before the ledger kept its period has only the list's. Printing the period on the cover sheet, and the days in the report, is only tested.
+- **Dispatch dates.** A date is accepted only for an issued transmittal, and only if it's neither before that bundle's run, nor after today or the return of one of its revisions. In the history that days are counted from, each revision has its bundle's accepted date, or else the day of its run, and nothing else differs from the ledger. By that history, no review is overdue before its period has run out from the day that it was sent. The dates never change which documents are approved or eligible for a bundle, or any step's state. That every good row is accepted, that two dates for one transmittal are noticed, and that the report and `history` take their days from that history, are only tested.
 - **Chasing.** The list has every listed document that isn't approved and none that is, in order of slack, then of waiting, then of the steps blocked. Working out those three numbers is only tested.
 
 **Checked on every run:** that each copy in a new bundle matches the checksum on its cover, that the cover sheets in issued/ match the ledger's, and that issued/ has no bundle that the ledger lacks. A run would also stop before saving, rather than bundle a document twice or date a submission before the last return.
 
 **Only tested, besides what's named above:** what the reports, the cover sheets and the blank review sheets say, that the files in issued/ are left alone, that two runs take turns, and that a kill, a power cut or a failing disk leaves a whole bundle or none.
 
-The whole program is also compared with a day-by-day model (src/model.tests), on made-up stories of two drawings (src/story.tests). They include late and contradictory reviews, reused comment numbers, removed sheets, files and answers, earlier revisions that are listed again, spreadsheets' errors, each kind of line break, changed review periods, go-aheads and the steps that accept them, documents that leave the list, and `--reread`.
+The whole program is also compared with a day-by-day model (src/model.tests), on made-up stories of two drawings (src/story.tests). They include late and contradictory reviews, reused comment numbers, removed sheets, files and answers, earlier revisions that are listed again, spreadsheets' errors, each kind of line break, changed review periods, dispatch dates that are corrected, removed or impossible, go-aheads and the steps that accept them, documents that leave the list, and `--reread`.
