@@ -117,22 +117,26 @@ GO-AHEADS tells the workshop which copy in issued/ to use, and which work to sto
 The document is still chased, but its Blocks, its Slack and its place count only the steps that it blocks. Resubmission is due resubmit_days after the conditional revision was returned, or 14 days if documents.csv doesn't say. "To do" shows that while it's the supplier's turn, unless the go-ahead is revoked. Sending a revision and withdrawing it doesn't move the date.
 
 ## What's proved
-The proofs are about the ledger, and about what's decided from the sheets once they've been read. Reading the files and printing the results are only tested.
+The proofs are about the ledger, and about what's decided from the sheets once they've been read. For every rule below, these jobs are only tested:
+- finding and reading the sheets, so that each row counts as it's written, or is reported as a mistake
+- telling whether two names or two comments are the same, as with `a` and `A`, `1` and `01`, or another kind of line break
+- writing the ledger and the bundles to the disk, reading the ledger back, and printing the results
 
-- **Approval.** A document counts as approved exactly when the last revision in its history was approved, is the one listed, and has the checksum of the file. A step is released exactly when all of its documents are approved.
-- **Go-aheads.** A document has a go-ahead exactly when it has a conditional revision with no later approval. It names the latest such revision, with its transmittal and day of return, and its state is as in the table above. A step is conditional exactly when it isn't released, and each of its documents is approved or has a go-ahead in force that the step accepts. A blocked step waits for exactly the documents that block it. A conditional verdict never releases a step or closes a comment, and the days from it to the next submission are the supplier's. Reading which steps accept a go-ahead, the rows of GO-AHEADS and the resubmission's date are only tested.
-- **Reviews.** The ledger accepts a verdict exactly when its revision had been sent by then and has no other verdict. It accepts a comment exactly when its revision has a verdict and no other comment with that number. Entering a row's verdict or comment puts it under the document and revision that the row names, and changes nothing else. That every row of every sheet is entered, or else reported as a mistake, is only tested, and so is the rule that two comments are the same if only their kind of line break differs.
-- **Comments.** A recorded comment closes exactly when the customer approves a revision that went out with an answer to that very comment. Every bundled revision carries the supplier's answer to each recorded comment that's open, and none of those answers is one that the program recognizes as a spreadsheet's error. Recognizing one, and matching the rows of answers.csv to the comments, are only tested.
+These rules are proved:
+- **Approval.** A document counts as approved exactly when the last revision sent was approved, is the one listed, and its file hasn't changed. A step is released exactly when all of its documents are approved.
+- **Go-aheads.** A document has a go-ahead exactly when it has a conditional revision with no later approval. It names the latest such revision, with its transmittal and day of return, and its state is as in the table above. A step is conditional exactly when it isn't released, and each of its documents is approved or has a go-ahead in force that the step accepts. A blocked step waits for exactly the documents that block it. A conditional verdict never releases a step or closes a comment, and the days from it to the next submission are the supplier's. The resubmission's date is only tested.
+- **Reviews.** The ledger accepts a verdict exactly when its revision had been bundled by the day of return, and has no other verdict or day of return. It accepts a comment exactly when its revision has a verdict and no other comment with that number. Each is entered under the document and revision that its row names, and changes nothing else.
+- **Comments.** A recorded comment closes exactly when the customer approves a revision that went out with an answer to that very comment. Every bundled revision carries the supplier's answer to each open comment that's recorded under its document's number. None of those answers is one that the program recognizes as a spreadsheet's error. Recognizing one is only tested, and revisions and titles aren't checked for them.
 - **Open comments.** The report's list has every recorded comment that's open and unanswered, even if its document is off the list. It has none that's closed, and an answered one only if its document is listed. Looking up whether a comment has an answer, and the order of the rows, are only tested.
-- **Bundles.** A bundle holds all of the eligible revisions and no others. Each is entered under its own document with its revision, checksum, answers, review period, transmittal and date, and the other documents are left alone. The ledger never has a document's revision as sent twice. That `a` is revision `A`, that `1` is `01`, and that a lookalike or a changed number is noticed, is only tested.
-- **Memory.** No command saves a ledger in which a submission, a verdict or a comment has changed or gone. The one exception is `--reread`, which can only remove or replace the verdict and the comments of the last revision sent of a document that it names. No run both drops or rewords a comment and issues a new bundle.
-- **Days.** Each side's total is the number of days that ended with the document in its hands. From first submission to first approval, or to today if there's none, the two totals add up to all of the days.
-- **Cover sheets.** No command saves a ledger in which an issued cover sheet has changed, gone or moved to another number, and each bundle takes the ledger's next number. A run saves a new cover sheet only after staging its bundle with that same sheet, and moves a bundle into issued/ only after saving the ledger. What the staging and saving write to the disk, and which staged bundles are moved, is only tested.
-- **Due dates.** A review counts as overdue exactly when both the list's period and the one that it was bundled with have run out. A revision that was sent before the ledger kept its period has only the list's. Printing the period on the cover sheet, and the days in the report, is only tested.
-- **Dispatch dates.** A date is accepted only for an issued transmittal, and only if it's neither before that bundle's run, nor after today or the return of one of its revisions. In the history that days are counted from, each revision has its bundle's accepted date, or else the day of its run, and nothing else differs from the ledger. By that history, no review is overdue before its period has run out from the day that it was sent. The dates never change which documents are approved or eligible for a bundle, or any step's state. That every good row is accepted, that two dates for one transmittal are noticed, and that the report and `history` take their days from that history, are only tested.
+- **Bundles.** A listed revision is *eligible* when it has a file, neither it nor that file has been sent under this document's number, the customer has no earlier revision to review, and every open comment is answered. A bundle holds all of the eligible revisions and no others. Each is entered under its own document with its revision, checksum, answers, review period, transmittal and date, and the other documents are left alone. No revision is entered twice under one document's number. Noticing that a number has changed, and that a run does issue a bundle when something is eligible, are only tested.
+- **Memory.** No command saves a ledger in which a submission, a verdict or a comment has changed or gone. The one exception is `--reread`, which can only remove or replace the verdict and the comments of the last revision sent of a document that it names. No run both drops or rewords a comment and issues a new bundle. That a run saves the reviews that it has just read is only tested.
+- **Days.** Each side's total is the number of days that ended with the document in its hands. Every day from first submission to first approval, or to today if there's none, is charged to exactly one side. The days from an approval to the next submission are nobody's.
+- **Cover sheets.** No command saves a ledger in which an issued cover sheet has changed, gone or moved to another number, and each bundle takes the ledger's next number. A run first prepares the bundle's folder, then saves the ledger with that same cover sheet, and only then moves a folder into issued/. Which folders it moves is only tested.
+- **Due dates.** A review counts as overdue exactly when both the list's period and the one that it was bundled with have run out, counted from the day that it was sent. A revision that was sent before the ledger kept its period has only the list's. The number of days left or overdue is only tested.
+- **Dispatch dates.** A date is accepted only for an issued transmittal, and only if it's neither before that bundle's run, nor after today or the return of one of its revisions. A revision counts as sent on its bundle's accepted date, or else on the day of its run. The dates change nothing else in a document's history, nor what's approved or eligible, nor any step's state. That every good date is accepted, and that the report and `history` use it for their days and due dates, are only tested.
 - **Chasing.** The list has every listed document that isn't approved and none that is, in order of slack, then of waiting, then of the steps blocked. Working out those three numbers is only tested.
 
-**Checked on every run:** that each copy in a new bundle matches the checksum on its cover, that the cover sheets in issued/ match the ledger's, and that issued/ has no bundle that the ledger lacks. A run would also stop before saving, rather than bundle a document twice or date a submission before the last return.
+**Checked on every run:** that each copy in a new bundle matches the checksum on its cover, and that issued/ has no bundle that the ledger lacks. A cover sheet in issued/ that differs from the ledger's gets a warning, but the copies beside it aren't checked again. A run would also stop before saving, rather than bundle a document twice or date a submission before the last return.
 
 **Only tested, besides what's named above:** what the reports, the cover sheets and the blank review sheets say, that the files in issued/ are left alone, that two runs take turns, and that a kill, a power cut or a failing disk leaves a whole bundle or none.
 
