@@ -36,3 +36,32 @@ README.md or NOTES.md allows each of these. I saw them all, and each could hurt 
 6. **A comment that's reworded by `--reread` keeps its old answer.** After one warning, the next run issued a cover that answers "Thin wall" with "Painted".
 7. **Some comments aren't read, and the next revision goes out.** One that's typed in an extra column gets no warning. An .xlsb, or a workbook beside a .csv of its name that may be out of date, gets only a warning.
 8. **A document whose number and file both change** goes out without answers to its comments. The owner has kept this rule too.
+
+## 2027-01-08, at 97e5900
+The code is the same as in the review above, so its findings stand and aren't repeated. I read the code, and tried these on the built program:
+- 600 random projects of four documents and five steps, with 30 commands each, against a model that I wrote for this review. They agreed on the steps, go-aheads, Slack, Waited, order of chasing, due dates, open comments and days
+- in 200 of those, a ledger begun by the program at b594119, before go-aheads. In another 200, with no dispatches.csv, each report was the same as at cd8d785
+- file names that are long, odd or not UTF-8, links for a drawing, issued/ and .staging, time zones, and the years 0 and 9999
+- a drawing that's replaced or cut short during a run, a write that fails in the bundle or the ledger, and piping the program into itself
+- apostrophes, markup and control characters in comments and answers, misspelled headings, and corrections that come too late
+- 6,000 comments on one document (a report takes 0.6 s), and 200,000 rows of steps (2.4 s)
+
+I found one small bug, and no panic, wrong count of days or lost record. All dates below are in 2026.
+
+### Bug
+**1. A comment or an answer loses its opening quotation mark, and goes onto the cover sheet that way.**
+- *Input:* GA revision A is sent on 11-02. reviews/1.csv has `GA,A,2026-11-03,rejected,1,'+' and '-' are swapped`, and answers.csv has `GA,A,1,'+' now marks the open side`. List revision B with a new file, and run.
+- *Right answer:* the cover repeats both as they were written. It quotes the customer and can't be taken back, and neither README.md nor NOTES.md says that a cell's text may change.
+- *What it did:* T-0002's cover and `history` have `+' and '-' are swapped` and `+' now marks the open side`, with exit 0 and no warning. `'6 inch' is wrong` and `'-' is missing` lose the mark too, as does a later line of a comment that begins `'+'`. `'A' is wrong` keeps it.
+
+### For the owner to decide
+README.md or NOTES.md allows each of these, or doesn't rule it out. I saw them all, and the first two matter most.
+1. **A go-ahead that was entered by mistake can't be corrected once the next revision is out.** GA revision A was rejected, but is entered as `conditional`. Revision B was waiting, so the same run issues it. Mending the sheet then stops the command, even with `--reread GA`, since earlier reviews are final. So the rejected drawing stays `in force` and Forge stays `conditional`, even after B is withdrawn. A late comment on A is final at once too: "Use 21 mm" can't be corrected to "Use 12 mm", though no cover sheet has it yet.
+2. **A step is shown as waiting for the customer when the supplier could unblock it today.** GA revision A is conditional, B is with the customer, and a late comment on A suspends the go-ahead. Forge is `BLOCKED  customer: GA`, and "To do" says only "review rev B from T-0002, due in 13 days". Answering the comment makes Forge `conditional` at once. The report does show `SUSPENDED` and `UNANSWERED`, but SPEC.md asks whose turn is holding up manufacturing.
+3. **A misspelled optional heading is passed over with no warning.** With `review-days` or `reviewdays` set to 30, the bundle goes out with 14 days, and on day 18 the review is "4 days overdue". `Review days` is read.
+4. **A comment is cut at an unquoted comma if the header ends in blank columns.** Under a header that ends `comment,,`, the row `GA,A,2026-11-03,rejected,1,Too thin, so use 12 mm,` is recorded as "Too thin", with no warning. Without the blank columns it's a mistake.
+5. **Some slips in a number pass for a new document.** With a new file, `GA-100` in place of `GA-0100` went out past an unanswered comment. So did `GA−100`, with a minus sign, in place of `GA-100`. `100` for `0100` and an en dash are refused. NOTES.md can be read as refusing all four.
+6. **A rejected file goes out again under another listed document.** If GA and MD are both rejected, and their files change places in the list, each goes out as the other's revision B with no warning.
+7. **There's no way back to an approved drawing.** A is approved, and B is sent and withdrawn. Listing A gives "rev A has been superseded", and listing its file as C gives "it's still rev A". The steps stay blocked until a file with other bytes is approved.
+8. **An old ledger can reuse a number if the newest bundle's folder has been renamed.** With issued/T-0002 renamed "T-0002 sent" and the ledger restored from before it, a run issued another T-0002 with no warning.
+9. **Losing a row of steps.csv can release a step with no warning,** since the ledger doesn't remember what a step needed.
