@@ -717,3 +717,30 @@ test "a dispatch date after a return is a mistake until the review is corrected"
     expect report.one_line(on_day(9, "run p --reread WP-1").stdout).contains("WP-1 4 0 A approved")
   })
 }
+
+// GA-1 revision A was rejected on day 5, but is entered as conditional, and that run sends B.
+fn mistype_a_rejection() {
+  write_file("p/steps.csv", "step,start,document,go_ahead\nForge,2021-03-20,GA-1,yes\n")
+  _ = on_day(1, "run p")
+  write_file("p/reviews/1.csv", "{review_headings}GA-1,A,2021-03-05,conditional,1,Too thin\n")
+  list_revision_b()
+  answer_comment()
+  ran = on_day(6, "run p").stdout
+  expect ran.starts_with("Issued T-0002.") and ran.contains("Forge  conditional")
+}
+
+test "a mistyped go-ahead can be taken back after the next revision has gone out" with scenarios {
+  with_project(() => {
+    mistype_a_rejection()
+    before = on_day(7, "history p GA-1").stdout
+    write_file("p/reviews/1.csv", "{review_headings}GA-1,A,2021-03-05,rejected,,\n")
+    corrected = on_day(7, "run p --reread ga-1")
+    expect corrected.exit_code == 0 and corrected.stderr == ""
+    expect corrected.stdout.contains("Forge  BLOCKED")
+      and not corrected.stdout.contains("GO-AHEADS")
+
+    remove_file("p/reviews/1.csv")
+    expect on_day(7, "run p") == corrected
+    expect on_day(7, "history p GA-1").stdout == before.replace("conditional", "rejected")
+  })
+}
