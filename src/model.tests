@@ -180,6 +180,16 @@ pub fn Drawing.forget_latest_review(edit self) {
   @hand_over(sent, :customer)
 }
 
+// A go-ahead on an earlier revision becomes a rejection if a sheet has one on the same day.
+pub fn Drawing.take_back_go_aheads(edit self) {
+  for at in 0..@trips.size - 1 {
+    edit trip = @trips[at]
+    some(Decision { outcome: :conditional, returned }) = trip.decision else continue
+    rejection = Decision { outcome: :rejected, returned }
+    if @papers.values().has(:verdict(trip.revision, rejection)) { trip.decision = rejection }
+  }
+}
+
 // Learns from the review sheets, and returns the paths of those that contradict what's known.
 pub fn Drawing.read_papers(edit self) -> List<Text> {
   var wrong = List<Text>()

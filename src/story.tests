@@ -31,6 +31,7 @@ table Event        | weight: Int {
   misdate_bundle   | 1
   remove_dispatch  | 1
   reread           | 1
+  mend_older       | 1
   report           | 1
   run              | 7
   run_and_look     | 1
@@ -112,6 +113,7 @@ fn Story.play(edit self, event: Event, at: Int) {
       _ = @dispatches.swap_remove(bundle)
     }
     :reread => @correct_and_reread(at)
+    :mend_older => if drawing.trips.size > 1 { @mend_older_verdict(at) }
     :report => @compare("report")
     :run => @compare("run")
     :run_and_look => {
@@ -184,6 +186,29 @@ fn Story.correct_and_reread(edit self, at: Int) {
   @compare(if @rng.below(4) == 0 { "report" } else { "run" }, reread: at)
 }
 
+// Mostly turns a go-ahead into a rejection, as --reread allows. But any part of that may be off:
+// the old verdict, the new one, its day, the document that's reread, or an old sheet that's left
+// behind.
+fn Story.mend_older_verdict(edit self, at: Int) {
+  older = copy @drawings[at].trips[..@drawings[at].trips.size - 1]
+  go_aheads = older.filter(trip => trip.decision?.outcome == :conditional)
+  trip = @rng.choice(if @rng.below(4) > 0 { go_aheads } else { older }) else return
+  recorded = trip.decision else panic("an earlier revision has come back")
+  for path, paper in copy @drawings[at].papers {
+    if paper == :verdict(trip.revision, recorded) and @rng.below(3) > 0 {
+      discard(edit @drawings[at], path)
+    }
+  }
+
+  @receive(at, :verdict(trip.revision, Decision {
+    outcome: if @rng.below(4) > 0 { :rejected } else { outcomes[@rng.below(outcomes.size)] },
+    returned: if @rng.below(6) > 0 { recorded.returned } else { @drawings[at].today() },
+  }))
+
+  reread = if @rng.below(6) > 0 { at } else { 1 - at }
+  @compare(if @rng.below(4) == 0 { "report" } else { "run" }, reread: reread)
+}
+
 fn Story.write_folder(self) {
   var list = "document,title,revision,file,review_days,resubmit_days\n"
   var answers = "document,revision,comment_no,answer\n"
@@ -236,7 +261,11 @@ fn Story.compare(edit self, verb: Str, reread: Int? = none) {
   @write_folder()
 
   var informed = copy @drawings
-  if reread is some(at) { informed[at].forget_latest_review() }
+  if reread is some(at) {
+    informed[at].forget_latest_review()
+    informed[at].take_back_go_aheads()
+  }
+
   var wrong = List<Text>()
   for edit drawing in informed {
     wrong.append(drawing.read_papers())
@@ -505,7 +534,7 @@ pub fn compare_story(seed: u32) {
   story.compare("run")
 
   events = Event.all.flat_map(event => List.filled(event.weight, event))
-  for _ in 0..460 {
+  for _ in 0..470 {
     event = events[story.rng.below(events.size)]
     story.play(event, story.rng.below(2))
   }
