@@ -40,7 +40,8 @@
 - A comment may arrive late, on any revision that has a verdict. It holds the next revision, but doesn't undo an approval.
 - Once a run has recorded a review sheet, removing the sheet changes nothing. A sheet that contradicts the record is a mistake.
 - Comments that differ only in the kind of line break (LF, CRLF or CR) are the same comment, also for `--reread`.
-- `--reread` forgets the verdict and the comments of the last revision sent, and takes them from the sheets that are there. Earlier reviews are final. It may drop a comment that has no answer. Each comment that it drops or rewords gets a warning, and then that run issues no bundle. A go-ahead follows the corrected record at once, so forgetting a rejection or dropping a comment can put it back in force.
+- `--reread` forgets the verdict and the comments of the last revision sent, and takes them from the sheets that are there. It may drop a comment that has no answer. Each comment that it drops or rewords gets a warning, and then that run issues no bundle. A go-ahead follows the corrected record at once, so forgetting a rejection or dropping a comment can put it back in force.
+- Earlier reviews are final, except that `--reread` takes back a go-ahead as README.md says. A row that still says `conditional` is then the one that's named as a mistake. A late comment can be added to that revision as to any other.
 - Any mistake in any sheet stops the command before it changes anything, and all of the mistakes are listed. Those that take a look at the documents' files are listed once the rest are mended.
 - No two columns of a sheet may have the same heading, even if they aren't read.
 - reviews/ and answers.csv may be missing, and reviews/ may have subfolders. Hidden files and spreadsheets' lock files there are passed over.

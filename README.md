@@ -114,6 +114,8 @@ MDS-110   supplier     11       3  Machine  replace rev A (resubmission due in 2
 ```
 GO-AHEADS tells the workshop which copy in issued/ to use, and which work to stop. It has a row for each listed document with a go-ahead, and *Steps* are those that accept it.
 
+If a rejection was entered as `conditional`, mend its sheet and run once with `--reread DOCUMENT`. That works even when later revisions have gone out, so long as the sheet keeps the recorded day of return and no other row still says `conditional`. The revision then counts as rejected from the start, and its comments stay as recorded. Nothing else about an earlier review can be corrected, and this can't be changed back. The same run rereads the latest review, so keep that one's sheets in reviews/.
+
 The document is still chased, but its Blocks, its Slack and its place count only the steps that it blocks. Resubmission is due resubmit_days after the conditional revision was returned, or 14 days if documents.csv doesn't say. "To do" shows that while it's the supplier's turn, unless the go-ahead is revoked. Sending a revision and withdrawing it doesn't move the date.
 
 ## What's proved
@@ -129,7 +131,7 @@ These rules are proved:
 - **Comments.** A recorded comment closes exactly when the customer approves a revision that went out with an answer to that very comment. Every bundled revision carries the supplier's answer to each open comment that's recorded under its document's number. None of those answers is one that the program recognizes as a spreadsheet's error. Recognizing one is only tested, and revisions and titles aren't checked for them.
 - **Open comments.** The report's list has every recorded comment that's open and unanswered, even if its document is off the list. It has none that's closed, and an answered one only if its document is listed. Looking up whether a comment has an answer, and the order of the rows, are only tested.
 - **Bundles.** A listed revision is *eligible* when it has a file, neither it nor that file has been sent under this document's number, the customer has no earlier revision to review, and every open comment is answered. A bundle holds all of the eligible revisions and no others. Each is entered under its own document with its revision, checksum, answers, review period, transmittal and date, and the other documents are left alone. No revision is entered twice under one document's number. Noticing that a number has changed, and that a run does issue a bundle when something is eligible, are only tested.
-- **Memory.** No command saves a ledger in which a submission, a verdict or a comment has changed or gone. The one exception is `--reread`, which can only remove or replace the verdict and the comments of the last revision sent of a document that it names. No run both drops or rewords a comment and issues a new bundle. That a run saves the reviews that it has just read is only tested.
+- **Memory.** No command saves a ledger in which a submission, a verdict or a comment has changed or gone. The one exception is `--reread`, and only for a document that it names. It can remove or replace the verdict and the comments of the last revision sent, and turn an earlier `conditional` into `rejected` with the same day of return. No run both drops or rewords a comment and issues a new bundle. That a run saves the reviews that it has just read is only tested.
 - **Days.** Each side's total is the number of days that ended with the document in its hands. Every day from first submission to first approval, or to today if there's none, is charged to exactly one side. The days from an approval to the next submission are nobody's.
 - **Cover sheets.** No command saves a ledger in which an issued cover sheet has changed, gone or moved to another number, and each bundle takes the ledger's next number. A run first prepares the bundle's folder, then saves the ledger with that same cover sheet, and only then moves a folder into issued/. Which folders it moves is only tested.
 - **Due dates.** A review counts as overdue exactly when both the list's period and the one that it was bundled with have run out, counted from the day that it was sent. A revision that was sent before the ledger kept its period has only the list's. The number of days left or overdue is only tested.

@@ -9,11 +9,12 @@ import ./scan { Refused }
 import ./sheet
 import ./transmittal
 
-// `reread` has the documents whose latest review is to be taken from the sheets alone.
+// `reread` has the documents whose latest review is to be taken from the sheets alone, and whose
+// earlier go-aheads the sheets may take back.
 pub data Request { today: Date, reread: List<Text> }
 
 pub fn run(folder: Path, request: Request, edit warnings: List<Text>) -> Text {
-  // Nothing is forgotten, except the latest review of a document that the user has named.
+  // Nothing is forgotten, except the latest review and the go-aheads of a document that's reread.
   claim before archive.save(_, now) {
     last archive.load returned was
       and ledger.remembers_all_but(was, now, request.reread.map(name => sheet.to_code(name)))
@@ -129,7 +130,8 @@ fn read_project(
     if not book.forget_latest_review(sheet.to_code(number)) { fail never_sent(number) }
   }
 
-  state = scan.read_project(folder, book, request.today, edit warnings)
+  reread = request.reread.map(name => sheet.to_code(name))
+  state = scan.read_project(folder, book, request.today, reread, edit warnings)
   for (number, comment) in ledger.dropped_comments(saved, state.book) {
     subject = "comment {comment.id.number} on {number} revision {comment.id.revision}"
     warnings.push("--reread drops {subject}: {comment.text}")

@@ -59,13 +59,23 @@ pub type History {
 
 pub History is Json
 
-// All that was recorded is still there, except perhaps the verdict and the comments of `forgotten`.
-pub spec fn remembers(was: History, now: History, forgotten: Text?) -> Bool {
+// A conditional verdict has become a rejection on the same day, and nothing else has changed.
+pub spec fn is_taken_back(was: Round, now: Round) -> Bool {
+  was.review is some(review)
+    and review.verdict == :conditional
+    and now == Round { ..was, review: Review { returned: review.returned, verdict: :rejected } }
+}
+
+// All that was recorded is still there, except perhaps the verdict and the comments of `forgotten`,
+// and if the document `is_reread`, any go-ahead that has been taken back.
+pub spec fn remembers(was: History, now: History, forgotten: Text?, is_reread: Bool) -> Bool {
   was.rounds.size <= now.rounds.size
     and (every at, round in was.rounds {
-      is_final = round.review is not none and forgotten != round.revision
-      round
-        == if is_final { now.rounds[at] } else { Round { ..now.rounds[at], review: round.review } }
+      if round.review is not none and forgotten != round.revision {
+        round == now.rounds[at] or (is_reread and is_taken_back(round, now.rounds[at]))
+      } else {
+        round == Round { ..now.rounds[at], review: round.review }
+      }
     })
     and was.comments.all(comment => now.comments.has(comment) or forgotten == comment.id.revision)
 }
@@ -248,6 +258,31 @@ pub fn History.forget_latest_review(edit self) {
   edit latest = @rounds[@rounds.size - 1]
   latest.review = none
   @comments.retain(comment => comment.id.revision != latest.revision)
+}
+
+// The revision's conditional verdict of that day, if it has one, has become a rejection, and
+// nothing else has changed.
+pub spec fn takes_back(was: History, now: History, revision: Str, returned: Date) -> Bool {
+  now.comments == was.comments
+    and now.rounds.size == was.rounds.size
+    and every at, round in was.rounds {
+      if round.revision == revision and round.review == Review { returned, verdict: :conditional } {
+        is_taken_back(round, now.rounds[at])
+      } else {
+        now.rounds[at] == round
+      }
+    }
+}
+
+// This is safe for an earlier revision too, since the next one went out on the same terms after
+// either verdict.
+pub fn History.take_back_go_ahead(edit self, revision: Str, returned: Date) {
+  claim takes_back(old self, self, revision, returned)
+
+  at = @rounds.find_where(round => round.revision == revision) else return
+  if @rounds[at].review == Review { returned, verdict: :conditional } {
+    @rounds[at].review = Review { returned, verdict: :rejected }
+  }
 }
 
 // The days on which bundles really went out, by transmittal number.

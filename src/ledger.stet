@@ -10,7 +10,9 @@ import ./transmittal { Contract, Item, Transmittal }
 pub type Ledger { pub readonly histories: Map<Text, History>, pub readonly covers: List<Text> }
   // An issued cover sheet never changes, and keeps its number.
   claim every method { keeps_covers(old self, self) }
-  claim every method except [forget_latest_review] { remembers_all(old self, self) }
+  claim every method except [forget_latest_review, take_back_go_ahead] {
+    remembers_all(old self, self)
+  }
 
 pub Ledger is Json { is_saved = true }
 
@@ -21,15 +23,24 @@ pub spec fn keeps_covers(was: Ledger, now: Ledger) -> Bool {
 // No submission, verdict or comment has changed or gone.
 pub spec fn remembers_all(was: Ledger, now: Ledger) -> Bool {
   every number, past in was.histories {
-    now.histories.get(number) is some(later) and history.remembers(past, later, none)
+    now.histories.get(number) is some(later) and history.remembers(past, later, none, false)
   }
 }
 
-// The same, except for the latest review of each document in `reread`.
+// The same, except for the go-aheads that have been taken back on the documents in `reread`.
+pub spec fn remembers_all_but_go_aheads(was: Ledger, now: Ledger, reread: [Text]) -> Bool {
+  every number, past in was.histories {
+    now.histories.get(number) is some(later)
+      and history.remembers(past, later, none, reread.has(number))
+  }
+}
+
+// The same, except also for the latest review of each document in `reread`.
 pub spec fn remembers_all_but(was: Ledger, now: Ledger, reread: [Text]) -> Bool {
   every number, past in was.histories {
     forgotten = if reread.has(number) { past.rounds.last()?.revision } else { none }
-    now.histories.get(number) is some(later) and history.remembers(past, later, forgotten)
+    now.histories.get(number) is some(later)
+      and history.remembers(past, later, forgotten, reread.has(number))
   }
 }
 
@@ -134,6 +145,15 @@ pub fn Ledger.forget_latest_review(edit self, number: Str) -> Bool {
   edit past = @histories.get(number) else return false
   past.forget_latest_review()
   true
+}
+
+// Does nothing unless the revision is recorded as conditional on that day.
+pub fn Ledger.take_back_go_ahead(edit self, number: Str, revision: Str, returned: Date) {
+  claim keeps_others(old self, self, number)
+  claim history.takes_back((old self).history_of(number), @history_of(number), revision, returned)
+
+  edit past = @histories.get(number) else return
+  past.take_back_go_ahead(revision, returned)
 }
 
 spec fn answers_every_comment(item: Item, past: History) -> Bool {

@@ -15,7 +15,8 @@ claim before archive.save(_, now) {
   last archive.load returned was and ledger.keeps_covers(was, now)
 }
 
-// Nor one that has lost or changed a submission, or the review of any revision but the latest.
+// Nor one that has lost or changed a submission, or the review of any revision but the latest,
+// except that a conditional verdict may have become a rejection.
 claim before archive.save(_, now) {
   last archive.load returned was and ledger.remembers_all_but(was, now, was.histories.keys())
 }
@@ -31,7 +32,7 @@ claim never uses files except [files.read, io.lock, archive.stage, archive.save,
 // Tracks the documents that a customer has to approve, and bundles the next submission.
 data Options {
   today: Date?,        // act as on this date, such as 2027-03-31
-  reread: List<Text>,  // forget this document's latest review, and read its sheets afresh
+  reread: List<Text>,  // read this document's latest review afresh, or reject a go-ahead
   command: Command,
 }
 

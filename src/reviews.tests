@@ -2,10 +2,10 @@ import ./lists
 import ./samples { comment_on, contract, day, ledger_after_sending, listed_at, review_of, sheet_of }
 
 // Reads each line as a sheet of its own on 9 March, and returns the problems.
-fn scan(edit book: Ledger, lines: [Str]) -> List<Text> {
+fn scan(edit book: Ledger, lines: [Str], reread: [Text] = []) -> List<Text> {
   var problems = List<Text>()
   sheets = lines.map(line => Sheet { name: "r.csv", bytes: "{columns.join(",")}\n{line}\n".bytes })
-  record(sheets, day(9), edit book, edit problems)
+  record(sheets, day(9), reread, edit book, edit problems)
   problems.map(problem => copy problem.trim_prefix("r.csv, row 2: "))
 }
 
@@ -76,6 +76,46 @@ test "a comment is the same with any kind of line break, but not with other line
   expect book == recorded
 }
 
+// Revision 01 came back on day 5 with a comment, and revision 02 went out the next day.
+fn resubmitted_after(verdict: Verdict) -> Ledger {
+  var book = ledger_after_sending("01"), next = listed_at("02")
+  book.record_review("GA-1", "01", review_of(verdict, 5))
+  book.record_comment("GA-1", comment_on("01"))
+  next.answers[comment_on("01").id] = "Changed"
+  expect book.issue(contract, [next], day(6)) is not none
+  book
+}
+
+test "the only earlier verdict that can be corrected is a go-ahead, to a rejection on its day" {
+  (recorded, verdict, returned) = (each(Verdict.all), each(Verdict.all), each(4, 5, 6))
+  reread: Text = each("GA-1", "WP-1")
+  var book = resubmitted_after(recorded)
+  problems = scan(edit book, ["ga-1,1,{day(returned)},{verdict.name.upper_ascii()},,"], [reread])
+
+  takes_back = (recorded, verdict, returned) == (:conditional, :rejected, 5)
+  if takes_back and reread == "GA-1" {
+    expect problems == [] and book == resubmitted_after(:rejected)
+    return
+  }
+
+  advice = if takes_back { " (to correct that, use --reread GA-1)" } else { "" }
+  mistake = "GA-1 revision 01 is already recorded as {recorded.name} on 2021-03-05{advice}"
+  expect problems.join("\n") == if verdict == recorded and returned == 5 { "" } else { mistake }
+  expect book == resubmitted_after(recorded)
+}
+
+test "a correction doesn't excuse another mistake, in either order" {
+  (wrong, problem) = each(
+    ("GA-1,01,2021-03-05,conditional,,", "is already recorded as rejected on 2021-03-05"),
+    ("GA-1,01,2021-03-04,rejected,,", "is already recorded as rejected on 2021-03-05"),
+    ("GA-1,01,,,1,Reworded", "already has another comment with this number: Check the seal"),
+    ("GA-1,01,,rejected,,", "returned is blank"),
+  )
+  var book = resubmitted_after(:conditional), lines = ["GA-1,01,2021-03-05,rejected,,", wrong]
+  if each(false, true) { lines.reverse() }
+  expect scan(edit book, lines, ["GA-1"]) is [found] and found.ends_with(problem)
+}
+
 test "the blank sheet asks about each revision that was sent" {
   var book = Ledger.new()
   issued = book.issue(contract, [listed_at("C"), listed_at("02", "=WP-1")], day(2))
@@ -107,7 +147,7 @@ fn expect_round_trip(number: Str, revision: Str) {
     :set(2, 3, "approved"),
   ])
 
-  record([sheet_of(filled)], day(9), edit book, edit problems)
+  record([sheet_of(filled)], day(9), [], edit book, edit problems)
   expect problems == []
   expect documents[0].standing(book.history_of(documents[0].number)) == :approved
 }

@@ -20,13 +20,17 @@ pub fn read_project(
   folder: Path,
   take book: Ledger,
   today: Date,
+  reread: [Text],
   edit warnings: List<Text>,
 ) -> Project {
   claim if succeeds {
     result.book.covers == old book.covers and result.today == today
   }
 
-  claim if succeeds { ledger.remembers_all(old book, result.book) }
+  claim if succeeds {
+    ledger.remembers_all_but_go_aheads(old book, result.book, reread)
+  }
+
   claim if succeeds { project.is_by_number(result.documents) }
 
   // No dispatch date can make a side's days negative, even with the reviews that were just read.
@@ -44,7 +48,7 @@ pub fn read_project(
   var documents = lists.read_documents(read_sheet(folder, "documents.csv"), book, edit problems)
   steps = lists.read_steps(read_sheet(folder, "steps.csv"), documents, edit problems)
   returned = review_sheets(folder, edit problems, edit warnings)
-  reviews.record(returned, today, edit book, edit problems)
+  reviews.record(returned, today, reread, edit book, edit problems)
   answered_off_list = if io.exists("{folder}/answers.csv") {
     lists.read_answers(read_sheet(folder, "answers.csv"), book, edit documents, edit problems)
   } else {
