@@ -126,7 +126,7 @@ The proofs are about the ledger, and about what's decided from the sheets once t
 
 These rules are proved:
 - **Approval.** A document counts as approved exactly when the last revision sent was approved, is the one listed, and its file hasn't changed. A step is released exactly when all of its documents are approved.
-- **Go-aheads.** A document has a go-ahead exactly when it has a conditional revision with no later approval. It names the latest such revision, with its transmittal and day of return, and its state is as in the table above. A step is conditional exactly when it isn't released, and each of its documents is approved or has a go-ahead in force that the step accepts. A blocked step waits for exactly the documents that block it. A conditional verdict never releases a step or closes a comment, and the days from it to the next submission are the supplier's. The resubmission's date is only tested.
+- **Go-aheads.** A document has a go-ahead exactly when it has a conditional revision with no later approval. It names the latest such revision, with its transmittal and day of return, and its state is as in the table above. A step is conditional exactly when it isn't released, and each of its documents is approved or has a go-ahead in force that the step accepts. A blocked step waits for exactly the documents that block it. A conditional verdict never releases a step or closes a comment, and the days from it to the next submission are the supplier's. Turning a `conditional` into `rejected` leaves that revision with no go-ahead, puts no other in force, and changes no approval, comment or day's charge. The resubmission's date is only tested, and so is which sheets bring about that correction.
 - **Reviews.** The ledger accepts a verdict exactly when its revision had been bundled by the day of return, and has no other verdict or day of return. It accepts a comment exactly when its revision has a verdict and no other comment with that number. Each is entered under the document and revision that its row names, and changes nothing else.
 - **Comments.** A recorded comment closes exactly when the customer approves a revision that went out with an answer to that very comment. Every bundled revision carries the supplier's answer to each open comment that's recorded under its document's number. None of those answers is one that the program recognizes as a spreadsheet's error. Recognizing one is only tested, and revisions and titles aren't checked for them.
 - **Open comments.** The report's list has every recorded comment that's open and unanswered, even if its document is off the list. It has none that's closed, and an answered one only if its document is listed. Looking up whether a comment has an answer, and the order of the rows, are only tested.

@@ -84,6 +84,29 @@ pub fn in_total(past: History, today: Date) -> Days {
   total
 }
 
+// Correcting an earlier verdict gives no day to another side.
+pub proof fn taking_back_moves_no_day(
+  was: History,
+  now: History,
+  revision: Text,
+  returned: Date,
+  day: Int,
+) {
+  require history.takes_back(was, now, revision, returned)
+
+  claim charge_for(now.rounds, day) == charge_for(was.rounds, day)
+
+  same_charge(was.rounds, now.rounds, day)
+}
+
+proof fn same_charge(was: [Round], now: [Round], day: Int) {
+  require was.size == now.size
+  require every at, round in was { now[at] == round or history.is_taken_back(round, now[at]) }
+  claim charge_for(now, day) == charge_for(was, day)
+
+  if was.size > 0 { same_charge(was[..was.size - 1], now[..now.size - 1], day) }
+}
+
 spec fn none_approved(rounds: [Round], count: Int) -> Bool {
   every at, round in rounds {
     if at < count { not round.is_approved() }

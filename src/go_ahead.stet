@@ -81,3 +81,23 @@ pub fn find(listed: Document, past: History) -> GoAhead? {
 }
 
 fn has_verdict(round: Round, verdict: Verdict) -> Bool { round.review?.verdict == verdict }
+
+// Correcting an earlier verdict never tells the workshop to start, or to use another copy, and it
+// stops the work on the revision that it names.
+pub proof fn taking_back_starts_no_work(
+  listed: Document,
+  was: History,
+  now: History,
+  revision: Text,
+  returned: Date,
+) {
+  require history.takes_back(was, now, revision, returned)
+
+  claim if find(listed, now) is some(found) {
+    (found.revision != revision or found.returned != returned)
+      and if found.state == :in_force { find(listed, was) == found }
+  }
+
+  claim every comment in was.comments { now.is_open(comment) == was.is_open(comment) }
+  claim document.has_approval(listed, now) == document.has_approval(listed, was)
+}
