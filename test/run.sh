@@ -38,3 +38,23 @@ expect_text err "r.pdf wasn't read"
 
 expect_exit 0 "$PROGRAM" --help
 expect_text out usage
+
+# A comment in a linked folder mustn't be passed over.
+expect_exit 0 "$PROGRAM" run p --today 2021-03-01
+headings=document,revision,returned,verdict,comment_no,comment
+mkdir p/inbox
+printf '%s\nGA-1,A,2021-03-02,conditional,,\n' $headings > p/reviews/1.csv
+printf '%s\nGA-1,A,,,1,Too thin\n' $headings > p/inbox/2.csv
+ln -s ../inbox p/reviews/customer
+printf 'document,title,revision,file\nGA-1,Valve,B,ga.pdf\n' > p/documents.csv
+echo 'valve B' > p/ga.pdf
+expect_exit 1 "$PROGRAM" run p --today 2021-03-03
+expect_text err 'reviews/customer: '
+test ! -e p/issued/T-0002
+
+# reviews/ itself may be a link.
+mv p/reviews/1.csv p/inbox
+rm -r p/reviews
+ln -s inbox p/reviews
+expect_exit 0 "$PROGRAM" run p --today 2021-03-03
+expect_text out 'UNANSWERED  Too thin'
