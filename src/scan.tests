@@ -63,3 +63,34 @@ test "two documents can't share a file under any of its names, but may each have
 
   expect send(edit book, "{rows}copy.pdf") == ["GA-1", "WP-1"]
 }
+
+test "a sheet that can be reached from reviews/ is read or refused, unless it's hidden" {
+  var book = Ledger.new()
+  Fs.files["p/ga.pdf"] = "valve".bytes
+  expect send(edit book, "GA-1,Valve,A,ga.pdf") == ["GA-1"]
+
+  // The sheet is inbox/march/1.csv. An entry in reviews/ leads to it, or has a copy, or is dead.
+  rows = "document,revision,returned,verdict,comment_no,comment\nGA-1,A,{day(9)},rejected,1,Thin"
+  Fs.files["p/inbox/march/1.csv"] = rows.bytes
+  file_details.make_symlink("inbox", "p/latest")
+  (parent, up) = each(("reviews", ".."), ("reviews/a/b.csv", "../../.."), ("reviews/.old", "../.."))
+  name = each("x", "x.csv", "x.CSV", "x.pdf", "x.xlsx", ".x.csv", "~$x.csv")
+  target = each("", "inbox", "inbox/march/1.csv", "latest", "reviews", "gone", "../elsewhere")
+  io.make_folders(system.any_path("p/{parent}"))
+  entry = "{parent}/{name}"
+  if target.is_empty() {
+    Fs.files["p/{entry}/1.csv"] = rows.bytes
+  } else {
+    file_details.make_symlink(system.any_path("{up}/{target}"), system.any_path("p/{entry}"))
+  }
+
+  is_hidden_entry = entry.contains("/.") or entry.contains("/~$")
+  state = scan_list(book, "GA-1,Valve,A,ga.pdf") catch Refused(refused) {
+    expect not is_hidden_entry and not target.is_empty()
+    expect refused.problems is [problem] and problem.starts_with("{entry}: it's a symbolic link")
+    return
+  }
+
+  expect is_hidden_entry or target.is_empty()
+  expect state.book.history_of("GA-1").comments.size == if is_hidden_entry { 0 } else { 1 }
+}
