@@ -44,7 +44,7 @@
 - Earlier reviews are final, except that `--reread` takes back a go-ahead as README.md says. A row that still says `conditional` is then the one that's named as a mistake. A late comment can be added to that revision as to any other.
 - Any mistake in any sheet stops the command before it changes anything, and all of the mistakes are listed. Those that take a look at the documents' files are listed once the rest are mended.
 - No two columns of a sheet may have the same heading, even if they aren't read.
-- reviews/ and answers.csv may be missing, and reviews/ may have subfolders. Hidden files and spreadsheets' lock files there are passed over.
+- reviews/ and answers.csv may be missing, and reviews/ may have subfolders. Hidden files and spreadsheets' lock files there are passed over, even if they're links.
 - A workbook in reviews/ (.xlsx, .xlsm, .xls or .ods) is a mistake, unless a .csv of the same name lies in the same folder. Then it gets a warning, as any other file does that isn't .csv. Capitals don't matter in the endings, but do in the rest of the name.
 - Warnings go to standard error, and leave the exit code at 0. A changed, missing or unreadable cover sheet in issued/ is a warning, and is never overwritten. The other files there aren't checked again.
 - Document numbers, revisions and comment numbers are read as capitals. Leading zeros don't matter in a revision or a comment number that's all digits, since spreadsheets drop them.

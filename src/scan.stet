@@ -119,7 +119,8 @@ fn read_sheet(folder: Path, name: Str) -> Sheet {
   Sheet { name, bytes: io.read("{folder}/{name}") }
 }
 
-// A workbook may hold comments, so it's a mistake unless it has been saved as CSV too.
+// A workbook may hold comments, so it's a mistake unless it has been saved as CSV too. A link may
+// lead to some, and the walk doesn't follow it, so that's a mistake too.
 fn review_sheets(
   folder: Path,
   edit problems: List<Text>,
@@ -132,7 +133,9 @@ fn review_sheets(
   for entry in io.walk(inbox, below => not is_hidden(below)) {
     if entry.stat.kind == :folder or is_hidden(entry.name) { continue }
     name = "reviews/{entry.name}"
-    if name.lower_ascii().ends_with(".csv") {
+    if entry.stat.kind == :link {
+      problems.push("{name}: it's a symbolic link, so replace it with the file or folder itself")
+    } else if name.lower_ascii().ends_with(".csv") {
       sheets.push(Sheet { name, bytes: io.read(entry.path) })
     } else {
       unread.push(name)

@@ -64,6 +64,19 @@ test "two documents can't share a file under any of its names, but may each have
   expect send(edit book, "{rows}copy.pdf") == ["GA-1", "WP-1"]
 }
 
+test "each link is listed with the other mistakes" {
+  Fs.files["p/reviews/b.xlsx"] = []
+  for name in ["a", "b.csv"] { file_details.make_symlink("../inbox", "p/reviews/{name}") }
+  expect scan_list(Ledger.new(), "GA-1,,,") fails Refused {
+    problems: [
+      "documents.csv, row 2: title is blank",
+      "reviews/a: it's a symbolic link, so replace it with the file or folder itself",
+      "reviews/b.csv: it's a symbolic link, so replace it with the file or folder itself",
+      "reviews/b.xlsx: it's a workbook, so save it as CSV UTF-8, named reviews/b.csv",
+    ],
+  }
+}
+
 test "a sheet that can be reached from reviews/ is read or refused, unless it's hidden" {
   var book = Ledger.new()
   Fs.files["p/ga.pdf"] = "valve".bytes
