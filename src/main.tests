@@ -744,3 +744,20 @@ test "a mistyped go-ahead can be taken back after the next revision has gone out
     expect on_day(7, "history p GA-1").stdout == before.replace("conditional", "rejected")
   })
 }
+
+test "a rejected file doesn't go out again under the number that its document had before"
+    with scenarios {
+  with_project(() => {
+    first_round()
+    write_file("p/steps.csv", "step,start,document\n")
+    write_file("p/documents.csv", "{list_headings}GA-1,Valve,,\nGB-1,Valve,B,pdf/ga.pdf\n")
+    write_file("p/pdf/ga.pdf", "valve B")
+    answer_comment()
+    expect on_day(6, "run p").stdout.starts_with("Issued T-0002.")
+
+    write_file("p/reviews/2.csv", "{review_headings}GB-1,B,2021-03-07,rejected,1,Wrong grade\n")
+    write_file("p/documents.csv", "{list_headings}GA-1,Valve,B,pdf/ga.pdf\n")
+    expect on_day(8, "run p")
+      == refusal("documents.csv: the file of GA-1 was sent as GB-1, so list it as GB-1")
+  })
+}
