@@ -33,6 +33,9 @@ pub fn read_project(
 
   claim if succeeds { project.is_by_number(result.documents) }
 
+  // Taking a number off the list never frees its files to go out again under another.
+  claim if succeeds { keeps_numbers(result.documents, result.book) }
+
   // No dispatch date can make a side's days negative, even with the reviews that were just read.
   claim if succeeds {
     result.book.histories.all((_, past) => past.fits(result.dispatches))
@@ -98,9 +101,24 @@ fn shared_files(folder: Path, documents: Map<Text, Document>) -> List<Text> {
   problems
 }
 
+spec fn was_sent_as(book: Ledger, number: Text, content: Content) -> Bool {
+  book.history_of(number).rounds.any(round => content == :present(round.sha256))
+}
+
+// A listed file that went out under a number that's off the list went out under its listed one too.
+spec fn keeps_numbers(documents: Map<Text, Document>, book: Ledger) -> Bool {
+  every number, listed in documents {
+    was_sent_as(book, number, listed.content) or every other, _ in book.histories {
+      documents.has(other) or not was_sent_as(book, other, listed.content)
+    }
+  }
+}
+
 // A new number that has the very file of one that has left the list is that document, changed by a
 // slip or a spreadsheet. It would go out again, without the answers to its comments.
 fn renumbered(documents: Map<Text, Document>, book: Ledger) -> List<Text> {
+  claim result.is_empty() == keeps_numbers(documents, book)
+
   var unlisted_by_checksum = Map<Text, Text>()
   for number, past in book.histories {
     if documents.has(number) { continue }
