@@ -49,7 +49,7 @@
 - Warnings go to standard error, and leave the exit code at 0. A changed, missing or unreadable cover sheet in issued/ is a warning, and is never overwritten. The other files there aren't checked again.
 - Document numbers, revisions and comment numbers are read as capitals. Leading zeros don't matter in a revision or a comment number that's all digits, since spreadsheets drop them.
 - Names look alike if they differ only in invisible characters, in the kind of dash, or in the kind or number of spaces between words. Lookalikes are one step, one column or one revision, and a document's number that looks like another's is a mistake. A cell in which nothing shows is blank.
-- A document is known by its number, so under another number it's a new document, and its comments don't follow it. But it's a mistake to replace the number of one that has been sent with the same digits and other leading zeros, or with any number while its file is one that was sent. To renumber it on purpose, keep the old number on the list, with no file, until the new one has gone out.
+- A document is known by its number, so under another number it's a new document, and its comments don't follow it. But it's a mistake to replace the number of one that has been sent with the same digits and other leading zeros, or to list a file that was sent under a number that's off the list, and never under its listed number. To renumber it on purpose, keep the old number on the list, with no file, until the new one has gone out.
 - A document's file is inside the project's folder, and isn't another document's, even through a link. A copy is allowed.
 - A document that's taken off the list stays in the report's days, which go on being counted. Each of its open comments stays in the report too, after the listed documents', for as long as answers.csv doesn't answer it. They hold back nothing.
 - Among documents with the same slack, the one that has waited longer is chased first, and then the one that blocks more steps. Those that block no step come last.

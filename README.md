@@ -130,7 +130,7 @@ These rules are proved:
 - **Reviews.** The ledger accepts a verdict exactly when its revision had been bundled by the day of return, and has no other verdict or day of return. It accepts a comment exactly when its revision has a verdict and no other comment with that number. Each is entered under the document and revision that its row names, and changes nothing else.
 - **Comments.** A recorded comment closes exactly when the customer approves a revision that went out with an answer to that very comment. Every bundled revision carries the supplier's answer to each open comment that's recorded under its document's number. None of those answers is one that the program recognizes as a spreadsheet's error. Recognizing one is only tested, and revisions and titles aren't checked for them.
 - **Open comments.** The report's list has every recorded comment that's open and unanswered, even if its document is off the list. It has none that's closed, and an answered one only if its document is listed. Looking up whether a comment has an answer, and the order of the rows, are only tested.
-- **Bundles.** A listed revision is *eligible* when it has a file, neither it nor that file has been sent under this document's number, the customer has no earlier revision to review, and every open comment is answered. A bundle holds all of the eligible revisions and no others. Each is entered under its own document with its revision, checksum, answers, review period, transmittal and date, and the other documents are left alone. No revision is entered twice under one document's number. Noticing that a number has changed, and that a run does issue a bundle when something is eligible, are only tested.
+- **Bundles.** A listed revision is *eligible* when it has a file, neither it nor that file has been sent under this document's number, the customer has no earlier revision to review, and every open comment is answered. A bundle holds all of the eligible revisions and no others. Each is entered under its own document with its revision, checksum, answers, review period, transmittal and date, and the other documents are left alone. No revision is entered twice under one document's number. A project is refused if a listed file's checksum was sent under a number that's off the list, and never under its listed number. Noticing that a number only looks like another, and that a run does issue a bundle when something is eligible, are only tested.
 - **Memory.** No command saves a ledger in which a submission, a verdict or a comment has changed or gone. The one exception is `--reread`, and only for a document that it names. It can remove or replace the verdict and the comments of the last revision sent, and turn an earlier `conditional` into `rejected` with the same day of return. No run both drops or rewords a comment and issues a new bundle. That a run saves the reviews that it has just read is only tested.
 - **Days.** Each side's total is the number of days that ended with the document in its hands. Every day from first submission to first approval, or to today if there's none, is charged to exactly one side. The days from an approval to the next submission are nobody's.
 - **Cover sheets.** No command saves a ledger in which an issued cover sheet has changed, gone or moved to another number, and each bundle takes the ledger's next number. A run first prepares the bundle's folder, then saves the ledger with that same cover sheet, and only then moves a folder into issued/. Which folders it moves is only tested.

@@ -114,21 +114,41 @@ spec fn keeps_numbers(documents: Map<Text, Document>, book: Ledger) -> Bool {
   }
 }
 
-// A new number that has the very file of one that has left the list is that document, changed by a
-// slip or a spreadsheet. It would go out again, without the answers to its comments.
+// A file that has only gone out under numbers that have left the list has been renumbered by a slip
+// or a spreadsheet. It would go out again, without the answers to its comments.
 fn renumbered(documents: Map<Text, Document>, book: Ledger) -> List<Text> {
   claim result.is_empty() == keeps_numbers(documents, book)
 
   var unlisted_by_checksum = Map<Text, Text>()
   for number, past in book.histories {
+    invariant every checksum, sent in unlisted_by_checksum {
+      not documents.has(sent) and was_sent_as(book, sent, :present(checksum))
+    }
+
+    invariant every done, earlier in book.histories {
+      _rest.has(done)
+        or documents.has(done)
+        or earlier.rounds.all(round => unlisted_by_checksum.has(round.sha256))
+    }
+
     if documents.has(number) { continue }
-    for round in past.rounds { unlisted_by_checksum[round.sha256] = number }
+    spec before = unlisted_by_checksum
+    for at, round in past.rounds {
+      invariant every checksum, sent in unlisted_by_checksum {
+        not documents.has(sent) and was_sent_as(book, sent, :present(checksum))
+      }
+
+      invariant every checksum, _ in before { unlisted_by_checksum.has(checksum) }
+      invariant past.rounds[..at].all(done => unlisted_by_checksum.has(done.sha256))
+
+      unlisted_by_checksum[round.sha256] = number
+    }
   }
 
   documents.filter_map((number, listed) => {
-    if book.histories.has(number) { return none }
     :present(checksum) = listed.content else return none
     sent = try unlisted_by_checksum.get(checksum)
+    if book.history_of(number).rounds.any(round => round.sha256 == checksum) { return none }
     "documents.csv: the file of {number} was sent as {sent}, so list it as {sent}"
   })
 }
