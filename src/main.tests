@@ -761,3 +761,16 @@ test "a rejected file doesn't go out again under the number that its document ha
       == refusal("documents.csv: the file of GA-1 was sent as GB-1, so list it as GB-1")
   })
 }
+
+test "a failed lookup in the document list doesn't go onto a cover sheet" with scenarios {
+  with_project(() => {
+    write_file("p/steps.csv", "step,start,document\n")
+    write_file("p/documents.csv", "{list_headings}GA-1,#REF!,#N/A,pdf/ga.pdf\n")
+    expect on_day(1, "run p")
+      == refusal("documents.csv, row 2: title is blank, since #REF! is a spreadsheet's error")
+
+    write_file("p/documents.csv", "{list_headings}GA-1,Valve,#N/A,pdf/ga.pdf\n")
+    held = on_day(1, "run p").stdout
+    expect held.starts_with("Nothing is ready") and held.contains("write it, and list its revision")
+  })
+}
