@@ -5,6 +5,9 @@ import ./looks { is_visible }
 
 pub type Answer = Text where not it.is_empty() and not is_spreadsheet_error(it)
 
+// A cell of documents.csv or project.csv that's printed on cover sheets.
+pub type CoverText = Text where not is_spreadsheet_error(it)
+
 // A single word that begins with # and then a letter, such as #N/A, or #I/T in Norwegian.
 pub fn is_spreadsheet_error(text: Str) -> Bool {
   rest = unicode.trim_where(text, char => not is_visible(char)).strip_prefix("#") else return false
@@ -17,9 +20,9 @@ pub fn is_spreadsheet_error(text: Str) -> Bool {
 pub type Content = not_named | missing | empty | present(sha256: Text)
 
 pub data Document {
-  number: Text,
-  title: Text,
-  revision: Text,  // This is empty until there's a first revision.
+  number: CoverText,
+  title: CoverText,
+  revision: CoverText,  // This is empty until there's a first revision.
   file: Text,
   review_days: u16,
   resubmit_days: u16,

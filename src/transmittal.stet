@@ -1,14 +1,15 @@
 // A numbered bundle of revisions, and its cover sheet.
 import markup
 import time { Date }
+import ./document { CoverText }
 import ./history { Reply }
 
-pub data Contract { project: Text, supplier: Text, customer: Text }
+pub data Contract { project: CoverText, supplier: CoverText, customer: CoverText }
 
 pub data Item {
-  document: Text,
-  title: Text,
-  revision: Text,
+  document: CoverText,
+  title: CoverText,
+  revision: CoverText,
   file: Text,
   sha256: Text,
   review_days: u16,
