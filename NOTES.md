@@ -1,6 +1,7 @@
 # Notes
 
 ## Open questions
+- **May a file go out again, unchanged, if it was issued with a spreadsheet's error for its number or revision?** Today it can't. Such a number can't be kept on the list to renumber it on purpose, so its file is a mistake under any other. Under a new revision, the file is held as the same as the earlier one's. Either way, the file has to be revised.
 - **May a bundle go out after one of its revisions has been withdrawn?** Today a date in dispatches.csv is a mistake if any revision in that bundle came back before it, whatever the verdict, since its days would break rule 4. So if Friday's bundle goes out on Tuesday, a withdrawal on Monday has to be dated Tuesday too. Once that withdrawal is final, Monday is the latest date that the bundle can have.
 
 ## Rules that must always hold
@@ -13,7 +14,7 @@
 7. A run that is cut short issues a whole bundle or none.
 8. A review is never called overdue before the period on its cover sheet has run out, counted from the day that it was sent. The exception is a revision that was sent before the ledger kept that period, which has the list's.
 9. The report shows every recorded comment that is open and unanswered.
-10. A revision is never bundled on the strength of a spreadsheet's error, as README.md defines one.
+10. A revision is never bundled on the strength of a spreadsheet's error, as README.md defines one. No cover sheet is issued with one for a listed document's number, title or revision, or in a cell from project.csv.
 11. A step is `conditional` only when each of its documents is approved, or has a go-ahead in force that this step accepts.
 12. A go-ahead is only for the revision that got the verdict. It's never in force once a later revision has been rejected, or while an open comment of its document is unanswered.
 13. A conditional verdict never makes a step `released`, closes a comment or leaves a day uncharged.
@@ -37,6 +38,8 @@
 - A revision is held if its file is missing, is empty, or is the same as an earlier revision's.
 - A comment is open until the customer approves a revision that went out with its answer. Until then, every cover sheet for that document repeats both.
 - A spreadsheet's error that's already on an issued cover sheet stays in the history as that revision's answer, so approving that revision closes the comment.
+- A row with nothing but spreadsheets' errors is a mistake, and isn't passed over as an empty row is.
+- A revision that went out named by a spreadsheet's error can't be listed, so its approval releases no step. A later cover sheet still names it beside each of its open comments.
 - A comment may arrive late, on any revision that has a verdict. It holds the next revision, but doesn't undo an approval.
 - Once a run has recorded a review sheet, removing the sheet changes nothing. A sheet that contradicts the record is a mistake.
 - Comments that differ only in the kind of line break (LF, CRLF or CR) are the same comment, also for `--reread`.

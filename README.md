@@ -60,6 +60,8 @@ A workbook in reviews/ (.xlsx, .xlsm, .xls or .ods) stops the command until you 
 
 An answer that is a single word, beginning with `#` and then a letter, is a spreadsheet's error and counts as a blank answer. So `#N/A`, `#I/T`, `#REF!`, `#DIV/0!` and `#NAVN?` answer nothing, while `N/A`, `#3` and `#B2 is corrected` are answers. `0`, `Err:502` and `#¡REF!` count as answers too, though a failed lookup can give them.
 
+Such an error also counts as blank under document, title and revision in documents.csv, and in the three columns of project.csv. So that revision is held, and the others are mistakes. One that has already been issued stays, and review sheets and answers can still name it.
+
 A document whose number and file both change is a new document, and goes out without the old number's comments. Those that are open and unanswered stay in the report until answers.csv answers them, as for any document that leaves the list, but they hold back nothing.
 
 The program keeps ledger.json, which is its memory, and issued/, which has a folder to send for each transmittal: cover.html, copies of the files and a blank review sheet. Back them up together, and don't edit them.
@@ -128,7 +130,7 @@ These rules are proved:
 - **Approval.** A document counts as approved exactly when the last revision sent was approved, is the one listed, and its file hasn't changed. A step is released exactly when all of its documents are approved.
 - **Go-aheads.** A document has a go-ahead exactly when it has a conditional revision with no later approval. It names the latest such revision, with its transmittal and day of return, and its state is as in the table above. A step is conditional exactly when it isn't released, and each of its documents is approved or has a go-ahead in force that the step accepts. A blocked step waits for exactly the documents that block it. A conditional verdict never releases a step or closes a comment, and the days from it to the next submission are the supplier's. Turning a `conditional` into `rejected` leaves that revision with no go-ahead, puts no other in force, and changes no approval, comment or day's charge. The resubmission's date is only tested, and so is which sheets bring about that correction.
 - **Reviews.** The ledger accepts a verdict exactly when its revision had been bundled by the day of return, and has no other verdict or day of return. It accepts a comment exactly when its revision has a verdict and no other comment with that number. Each is entered under the document and revision that its row names, and changes nothing else.
-- **Comments.** A recorded comment closes exactly when the customer approves a revision that went out with an answer to that very comment. Every bundled revision carries the supplier's answer to each open comment that's recorded under its document's number. None of those answers is one that the program recognizes as a spreadsheet's error. Recognizing one is only tested, and revisions and titles aren't checked for them.
+- **Comments.** A recorded comment closes exactly when the customer approves a revision that went out with an answer to that very comment. Every bundled revision carries the supplier's answer to each open comment that's recorded under its document's number. None of those answers is one that the program recognizes as a spreadsheet's error. Nor is a bundled document's number, title or revision, or the name of the project, the supplier or the customer. Recognizing one is only tested.
 - **Open comments.** The report's list has every recorded comment that's open and unanswered, even if its document is off the list. It has none that's closed, and an answered one only if its document is listed. Looking up whether a comment has an answer, and the order of the rows, are only tested.
 - **Bundles.** A listed revision is *eligible* when it has a file, neither it nor that file has been sent under this document's number, the customer has no earlier revision to review, and every open comment is answered. A bundle holds all of the eligible revisions and no others. Each is entered under its own document with its revision, checksum, answers, review period, transmittal and date, and the other documents are left alone. No revision is entered twice under one document's number. A project is refused if a listed file's checksum was sent under a number that's off the list, and never under its listed number. Noticing that a number only looks like another, and that a run does issue a bundle when something is eligible, are only tested.
 - **Memory.** No command saves a ledger in which a submission, a verdict or a comment has changed or gone. The one exception is `--reread`, and only for a document that it names. It can remove or replace the verdict and the comments of the last revision sent, and turn an earlier `conditional` into `rejected` with the same day of return. No run both drops or rewords a comment and issues a new bundle. That a run saves the reviews that it has just read is only tested.

@@ -224,7 +224,7 @@ pub fn Ledger.issue(
     }
   }
 
-  // Nor does a spreadsheet's error go out as an answer.
+  // Nor does a spreadsheet's error go out as an answer. CoverText rules it out in the other cells.
   claim if result is some(issued) {
     every item in issued.items {
       item.replies.all(reply => not document.is_spreadsheet_error(reply.answer))

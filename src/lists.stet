@@ -1,7 +1,7 @@
 // Reads the sheets that the supplier keeps. What these functions return is complete only if they
 // add nothing to `problems`.
 import unicode
-import ./document { Answer, Document }
+import ./document { Answer, CoverText, Document }
 import ./history { CommentId, plain_code }
 import ./ledger { Ledger }
 import ./looks { as_seen }
@@ -18,9 +18,9 @@ pub fn read_contract(source: Sheet, edit problems: List<Text>) -> Contract? {
   var contracts = List<Contract>()
   rows = source.rows(["project", "supplier", "customer"], edit problems)
   each_row(rows, edit problems, row => contracts.push(Contract {
-    project: row.required("project"),
-    supplier: row.required("supplier"),
-    customer: row.required("customer"),
+    project: for_cover("project", row.required("project")),
+    supplier: for_cover("supplier", row.required("supplier")),
+    customer: for_cover("customer", row.required("customer")),
   }))
 
   if contracts is [contract] { return contract }
@@ -69,14 +69,21 @@ fn unlisted_by_plain_number(rows: [Row], book: Ledger) -> Map<Text, Text> {
 }
 
 fn document_in(row: Row, book: Ledger) -> Document {
+  revision: Text = if row.has("revision") { reviews.revision_in(row, book) } else { "" }
   Document {
-    number: row.code("document"),
-    title: row.required("title"),
-    revision: if row.has("revision") { reviews.revision_in(row, book) } else { "" },
+    number: for_cover("document", row.code("document")),
+    title: for_cover("title", row.required("title")),
+    revision: CoverText.of(revision) else "",
     file: if row.has("file") { file_in(row) } else { "" },
     review_days: days_in(row, "review_days") else default_review_days,
     resubmit_days: days_in(row, "resubmit_days") else default_resubmit_days,
   }
+}
+
+// A spreadsheet's error counts as blank, which is a mistake in these columns.
+fn for_cover(column: Str, text: Text) -> CoverText {
+  CoverText.of(text)
+    else fail Invalid { message: "{column} is blank, since {text} is a spreadsheet's error" }
 }
 
 fn file_in(row: Row) -> Text {

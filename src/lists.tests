@@ -101,6 +101,41 @@ test "an answer may resemble a spreadsheet's error" {
   expect answers_in("GA-1,A,1,\"{answer}\"") == [answer]
 }
 
+// Expects the word to count as blank in each cell that's printed on cover sheets.
+fn expect_blank(word: Str) {
+  cell = "\"{word.replace("\"", "\"\"")}\""
+  expect documents_in("GA-1,Valve,{cell},a,") == "GA-1||a|14"
+  expect documents_in("{cell},Valve,A,a,").starts_with("x.csv, row 2: document is blank, since ")
+  expect documents_in("GA-1,{cell},A,a,").starts_with("x.csv, row 2: title is blank, since ")
+
+  for at, column in ["project", "supplier", "customer"] {
+    var problems = List<Text>(), cells: List<Text> = ["Havørn", "Fjord Ventil", "Nordhav"]
+    cells[at] = cell
+    source = sheet_of("project,supplier,customer\n{cells.join(",")}")
+    expect read_contract(source, edit problems) is none
+    expect problems is [problem] and problem.starts_with("x.csv, row 2: {column} is blank, since ")
+  }
+}
+
+test "a spreadsheet's error is blank in each cell of a cover sheet, in any language" (rest: Text) {
+  expect_blank("#{each("N", "i", "Ø", "ß", "Н", "名")}{unicode.words(rest).join("")}")
+}
+
+test "nothing unseen gets a spreadsheet's error onto a cover sheet" {
+  mark = each(samples.unseen)
+  expect_blank("{mark} #{mark}{each("N/A", "I/T", "REF!", "DIV/0!", "NAVN?")}\u{a0}{mark}")
+}
+
+test "a name may resemble a spreadsheet's error" {
+  name = each("N/A", "#3", "#B2 TEST", "A#B", "#")
+  expect documents_in("{name},{name},{name},a,") == "{name}|{name}|a|14"
+}
+
+test "a row of nothing but spreadsheets' errors isn't passed over" {
+  expect documents_in("#N/A,#N/A,#N/A,,")
+    == "x.csv, row 2: document is blank, since #N/A is a spreadsheet's error"
+}
+
 // Returns the problems, or else the steps.
 fn steps_in(rows: Str) -> List<Text> {
   var problems = List<Text>()

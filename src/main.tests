@@ -774,3 +774,34 @@ test "a failed lookup in the document list doesn't go onto a cover sheet" with s
     expect held.starts_with("Nothing is ready") and held.contains("write it, and list its revision")
   })
 }
+
+test "a number and a revision that went out as errors can still be reviewed and answered"
+    with scenarios {
+  with_project(() => {
+    // Only an earlier release could have sent these.
+    _ = on_day(1, "run p")
+    book = contents("p/ledger.json").replace(`"GA-1"`, `"#REF!"`).replace(`"A"`, `"#N/A"`)
+    write_file("p/ledger.json", book)
+    expect on_day(2, "run p") == refusal(
+      "documents.csv: the file of GA-1 was sent as #REF!, which can't be listed, so revise the file"
+    )
+
+    write_file("p/steps.csv", "step,start,document\n")
+    write_file("p/documents.csv", "{list_headings}WP-1,Welding,B,wp.pdf\n")
+    write_file("p/wp.pdf", "welding B")
+    write_file(
+      "p/reviews/1.csv",
+      "{review_headings}#REF!,#N/A,2021-03-05,rejected,1,Thin\nWP-1,#N/A,2021-03-05,rejected,1,Cold\n",
+    )
+    expect on_day(6, "run p").stdout.count("UNANSWERED") == 2
+
+    write_file(
+      "p/answers.csv",
+      "document,revision,comment_no,answer\n#REF!,#N/A,1,Thicker\nWP-1,#N/A,1,Preheated\n",
+    )
+    ran = on_day(7, "run p")
+    expect ran.stdout.starts_with("Issued T-0002.") and ran.stderr == ""
+    expect not ran.stdout.contains("UNANSWERED")
+    expect report.one_line(on_day(7, "history p #REF!").stdout).contains("#N/A 4 2 T-0001")
+  })
+}

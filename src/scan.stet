@@ -149,7 +149,15 @@ fn renumbered(documents: Map<Text, Document>, book: Ledger) -> List<Text> {
     :present(checksum) = listed.content else return none
     sent = try unlisted_by_checksum.get(checksum)
     if book.history_of(number).rounds.any(round => round.sha256 == checksum) { return none }
-    "documents.csv: the file of {number} was sent as {sent}, so list it as {sent}"
+
+    // An earlier version could send a document with a spreadsheet's error for its number.
+    advice: Text = if document.is_spreadsheet_error(sent) {
+      "which can't be listed, so revise the file"
+    } else {
+      "so list it as {sent}"
+    }
+
+    "documents.csv: the file of {number} was sent as {sent}, {advice}"
   })
 }
 
