@@ -805,3 +805,18 @@ test "a number and a revision that went out as errors can still be reviewed and 
     expect report.one_line(on_day(7, "history p #REF!").stdout).contains("#N/A 4 2 T-0001")
   })
 }
+
+test "a bundle may go out after one of its revisions has been withdrawn" with scenarios {
+  with_project(() => {
+    _ = on_day(6, "run p")
+    write_file("p/reviews/1.csv", "{review_headings}GA-1,A,2021-03-06,withdrawn,,\n")
+    list_revision_b()
+    expect on_day(6, "run p").stdout.starts_with("Issued T-0002.")
+
+    dispatch("1,2021-03-10\n2,2021-03-10")
+    ran = on_day(21, "report p")
+    expect ran.stderr == "" and ran.stdout.contains("review rev A from T-0001, due in 3 days")
+    expect report.one_line(ran.stdout)
+      .ends_with("GA-1 11 4 B customer Gate valve WP-1 11 0 A customer Welding")
+  })
+}
