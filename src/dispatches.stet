@@ -38,13 +38,16 @@ pub fn read_dates(
   accepted
 }
 
-// The day has come, and by then the bundle had been issued and none of its revisions was back.
+// The day has come, and by then the bundle had been issued and the customer hadn't returned any
+// of its revisions. One that the supplier has withdrawn doesn't count.
 spec fn is_possible(book: Ledger, number: Size, sent: Date, today: Date) -> Bool {
   sent.day_number() <= today.day_number() and every _, past in book.histories {
     every round in past.rounds {
       if round.transmittal == number {
         round.sent.day_number() <= sent.day_number()
-          and if round.review is some(review) { sent.day_number() <= review.returned.day_number() }
+          and if round.review is some(review) and review.verdict != :withdrawn {
+            sent.day_number() <= review.returned.day_number()
+          }
       }
     }
   }

@@ -297,17 +297,23 @@ pub fn History.fits(self, dispatches: Dispatches) -> Bool {
   @rounds.all(round => round.could_go_out(dispatches.get(round.transmittal) else round.sent))
 }
 
-// Each revision has its bundle's date, if it has one, and nothing else has changed.
+// The bundle's date if it has one, or the day of the withdrawal if that came first.
+pub spec fn counts_as_sent(round: Round, dispatches: Dispatches) -> Date {
+  sent = dispatches.get(round.transmittal) else return round.sent
+  review = round.review else return sent
+  if review.verdict == :withdrawn and review.returned.day_number() < sent.day_number() {
+    review.returned
+  } else {
+    sent
+  }
+}
+
+// Each revision has the date on which it counts as sent, and nothing else has changed.
 pub spec fn is_redated(was: History, now: History, dispatches: Dispatches) -> Bool {
   now.comments == was.comments
     and now.rounds.size == was.rounds.size
     and every at, round in was.rounds {
-      now.rounds[at]
-        == if dispatches.get(round.transmittal) is some(sent) {
-          Round { ..round, sent }
-        } else {
-          round
-        }
+      now.rounds[at] == Round { ..round, sent: counts_as_sent(round, dispatches) }
     }
 }
 

@@ -57,12 +57,17 @@ fn Drawing.hand_over(edit self, from: Int, side: Holder) {
 }
 
 // As if each bundle in `dates` had been issued on its day there. While it waited, the drawing
-// stayed with whoever had it before.
+// stayed with whoever had it before. A revision stops waiting when it's withdrawn.
 pub fn Drawing.as_dispatched(self, dates: Map<Int, Int>) -> Drawing {
   var delayed = copy self, side: Holder = :nobody
   for at, trip in @trips {
-    sent = dates.get(trip.bundle) else trip.sent
-    for day in trip.sent..sent { delayed.holders[day - 1] = side }
+    var sent = trip.sent
+    while sent < (dates.get(trip.bundle) else trip.sent)
+        and trip.decision != Decision { outcome: :withdrawn, returned: sent } {
+      delayed.holders[sent - 1] = side
+      sent += 1
+    }
+
     delayed.trips[at].sent = sent
     side = if trip.is_approved() { :nobody } else { :supplier }
   }
@@ -73,7 +78,8 @@ pub fn Drawing.as_dispatched(self, dates: Map<Int, Int>) -> Drawing {
 // Whether this drawing shows that the bundle can't have gone out on that day.
 pub fn Drawing.rules_out(self, bundle: Int, sent: Int) -> Bool {
   trip = @trips.first_where(each => each.bundle == bundle) else return false
-  sent < trip.sent or sent > (trip.decision?.returned else @today())
+  if sent < trip.sent or sent > @today() { return true }
+  trip.decision is some(decision) and decision.outcome != :withdrawn and sent > decision.returned
 }
 
 pub fn Trip.is_approved(self) -> Bool { @decision?.outcome == :approved }
