@@ -2,7 +2,6 @@
 
 ## Open questions
 - **May a file go out again, unchanged, if it was issued with a spreadsheet's error for its number or revision?** Today it can't. Such a number can't be kept on the list to renumber it on purpose, so its file is a mistake under any other. Under a new revision, the file is held as the same as the earlier one's. Either way, the file has to be revised.
-- **May a bundle go out after one of its revisions has been withdrawn?** Today a date in dispatches.csv is a mistake if any revision in that bundle came back before it, whatever the verdict, since its days would break rule 4. So if Friday's bundle goes out on Tuesday, a withdrawal on Monday has to be dated Tuesday too. Once that withdrawal is final, Monday is the latest date that the bundle can have.
 
 ## Rules that must always hold
 1. An approval counts only for the revision that the customer reviewed.
@@ -21,9 +20,9 @@
 14. A date that's accepted in dispatches.csv never changes what's approved, which steps may start, or what goes into a bundle.
 
 ## Other rules
-- Days are calendar days. A day belongs to whoever holds the document when it ends. So the day of sending is the customer's, the day of return is the supplier's, and today isn't charged yet. A bundle counts as sent on its date in dispatches.csv, or else on the day of its run.
+- Days are calendar days. A day belongs to whoever holds the document when it ends. So the day of sending is the customer's, the day of return is the supplier's, and today isn't charged yet. A bundle counts as sent on its date in dispatches.csv, or else on the day of its run. A revision that was withdrawn before that date counts as sent on the day of its withdrawal.
 - The days that a bundle waited to go out are the supplier's, but nobody's for a document's first revision, or after an approval.
-- A date in dispatches.csv can't be after the return of any revision in that bundle, whether the review is recorded or only in a sheet. The mistake names the row of dispatches.csv.
+- A date in dispatches.csv can't be after the customer's return of any revision in that bundle, whether the review is recorded or only in a sheet. The mistake names the row of dispatches.csv.
 - The days between an approval and the next submission are nobody's.
 - Today is the machine's local date. It can't be before anything in the ledger or in a review sheet, and a run can't be dated in the future.
 - A run may be dated in the past, since that's how a project's earlier history is entered. Its cover sheet gets that date.

@@ -74,12 +74,14 @@ T-0002,2026-11-20
 ```
 Every revision in that bundle then counts as sent on that date: for the review's due date, Slack, Waited, both sides' days, and Sent in the history. The days that it waited are the supplier's, but nobody's for a document's first revision, or after an approval. The cover sheet keeps the day of the run.
 
+The exception is a revision that was withdrawn before that date. It counts as sent on the day of its withdrawal, so it costs the customer no days.
+
 The sheet counts as it stands, and the ledger doesn't remember it, so keep its rows. Edit a row to correct its date, or remove it to bring back the day of the run.
 
 A row is a mistake if:
 - its transmittal hadn't been issued before this command
 - its date is blank, can't be read, is before the day of that bundle's run, or is after today
-- its date is after the day on which a revision in that bundle was returned or withdrawn. If it's a recorded review that has the wrong date, correct that with `--reread`
+- its date is after the day on which a revision in that bundle was returned, with any verdict but `withdrawn`. If it's a recorded review that has the wrong date, correct that with `--reread`
 - an earlier row gives that transmittal another date. Repeating the same date is fine
 
 ## Going ahead on a conditional approval
@@ -137,7 +139,7 @@ These rules are proved:
 - **Days.** Each side's total is the number of days that ended with the document in its hands. Every day from first submission to first approval, or to today if there's none, is charged to exactly one side. The days from an approval to the next submission are nobody's.
 - **Cover sheets.** No command saves a ledger in which an issued cover sheet has changed, gone or moved to another number, and each bundle takes the ledger's next number. A run first prepares the bundle's folder, then saves the ledger with that same cover sheet, and only then moves a folder into issued/. Which folders it moves is only tested.
 - **Due dates.** A review counts as overdue exactly when both the list's period and the one that it was bundled with have run out, counted from the day that it was sent. A revision that was sent before the ledger kept its period has only the list's. The number of days left or overdue is only tested.
-- **Dispatch dates.** A date is accepted only for an issued transmittal, and only if it's neither before that bundle's run, nor after today or the return of one of its revisions. A revision counts as sent on its bundle's accepted date, or else on the day of its run. The dates change nothing else in a document's history, nor what's approved or eligible, nor any step's state. That every good date is accepted, and that the report and `history` use it for their days and due dates, are only tested.
+- **Dispatch dates.** A date is accepted only for an issued transmittal, and only if it's neither before that bundle's run, nor after today or the customer's return of one of its revisions. A revision counts as sent on its bundle's accepted date, or on the day of its withdrawal if that came first. With no such date, it's the day of its run. The dates change nothing else in a document's history, nor what's approved or eligible, nor any step's state. That every good date is accepted, and that the report and `history` use it for their days and due dates, are only tested.
 - **Chasing.** The list has every listed document that isn't approved and none that is, in order of slack, then of waiting, then of the steps blocked. Working out those three numbers is only tested.
 
 **Checked on every run:** that each copy in a new bundle matches the checksum on its cover, and that issued/ has no bundle that the ledger lacks. A cover sheet in issued/ that differs from the ledger's gets a warning, but the copies beside it aren't checked again. A run would also stop before saving, rather than bundle a document twice or date a submission before the last return.

@@ -42,3 +42,9 @@ test "the supplier is charged while a later revision waits to go out, except aft
   expect in_total(past.as_dispatched(Map.of_pairs([(2, day(10))])), day(12))
     == Days { customer: 6, supplier: if verdict == :approved { 0 } else { 5 } }
 }
+
+test "a revision that's withdrawn before its bundle goes out costs the customer no days" {
+  (sent, customer) = each((4, 1), (5, 0), (8, 0))
+  past = reviewed_once(:withdrawn).as_dispatched(Map.of_pairs([(1, day(sent))]))
+  expect in_total(past, day(9)) == Days { customer, supplier: 4 }
+}

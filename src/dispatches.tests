@@ -49,10 +49,19 @@ test "each row that differs from an earlier one is a mistake" {
   ]
 }
 
-test "a bundle can't go out after any of its revisions came back" {
+test "a bundle can go out after a withdrawal, up to today, but not before its run" {
   var book = two_bundles()
-  number = each("GA-1", "WP-1")
-  book.record_review(number, "A", review_of(each(history.Verdict.all), 5))
+  book.record_review(each("GA-1", "WP-1"), "A", review_of(:withdrawn, each(2, 5)))
+  for sent in 1..=10 {
+    expect (dates_in("1,{day(sent)}", book) == ["1 {day(sent)}"]) == (2 <= sent <= 9)
+  }
+}
+
+test "a bundle can't go out after the customer returned any of its revisions" {
+  var book = two_bundles()
+  (number, other) = each(("GA-1", "WP-1"), ("WP-1", "GA-1"))
+  book.record_review(number, "A", review_of(each(:approved, :conditional, :rejected), 5))
+  if each(false, true) { book.record_review(other, "A", review_of(:withdrawn, 3)) }
   expect dates_in("1,2021-03-05\n2,2021-03-06", book) == ["1 2021-03-05", "2 2021-03-06"]
   expect dates_in("1,2021-03-06", book) == [
     "x.csv, row 2: T-0001 can't have gone out on 2021-03-06, "

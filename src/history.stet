@@ -288,9 +288,16 @@ pub fn History.take_back_go_ahead(edit self, revision: Str, returned: Date) {
 // The days on which bundles really went out, by transmittal number.
 pub type Dispatches = Map<Size, Date>
 
-// The date is neither before its bundle's run nor after its return.
+// If its bundle went out on this date. A withdrawal before then leaves the customer no days.
+fn Round.sent_with_bundle(self, date: Date) -> Date {
+  if @review?.verdict != :withdrawn { return date }
+  if @last_moved().day_number() < date.day_number() { @last_moved() } else { date }
+}
+
+// With this date for its bundle, it's sent neither before the run nor after its return.
 pub fn Round.could_go_out(self, date: Date) -> Bool {
-  @sent.day_number() <= date.day_number() <= (@review?.returned else date).day_number()
+  sent = @sent_with_bundle(date)
+  @sent.day_number() <= sent.day_number() <= (@review?.returned else sent).day_number()
 }
 
 pub fn History.fits(self, dispatches: Dispatches) -> Bool {
@@ -323,7 +330,10 @@ pub fn History.as_dispatched(self, dispatches: Dispatches) -> History {
 
   claim is_redated(self, result, dispatches)
 
-  rounds =
-    @rounds.map(round => Round { ..round, sent: dispatches.get(round.transmittal) else round.sent })
+  rounds = @rounds.map(round => {
+    date = dispatches.get(round.transmittal) else round.sent
+    Round { ..round, sent: round.sent_with_bundle(date) }
+  })
+
   History { rounds, comments: @comments }
 }

@@ -261,7 +261,7 @@ pub proof fn never_overdue_early(state: Project, listed: Document) {
   claim every at, round in state.dated_history(listed.number).rounds {
     if days_until_due(listed, round, state.today) < 0 {
       issued = state.book.history_of(listed.number).rounds[at]
-      sent = state.dispatches.get(issued.transmittal) else issued.sent
+      sent = history.counts_as_sent(issued, state.dispatches)
       period = max(listed.review_days, issued.review_days else 0)
       state.today.day_number() > max(sent.day_number(), issued.sent.day_number()) + period
     }
