@@ -3,6 +3,7 @@ import server/scenarios {
   CommandResult, check_all_or_nothing, check_concurrent, main_host, read_file, remove_file,
   run_command, write_file,
 }
+import ./correction_example
 import ./dispatch_example
 import ./go_ahead_example
 import ./story
@@ -411,6 +412,10 @@ test "the program agrees with the owner's example of go-aheads" with scenarios {
 
 test "the program agrees with the owner's example of dispatch dates" with scenarios {
   scenarios.run(main, autostart: false, () => dispatch_example.compare_commands())
+}
+
+test "the program agrees with the owner's example of corrections" with scenarios {
+  scenarios.run(main, autostart: false, () => correction_example.compare_commands())
 }
 
 test "a stray space in a step's name doesn't release it" with scenarios {
