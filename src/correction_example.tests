@@ -285,7 +285,8 @@ fn list_a_title_that_is_an_error() {
   )
   expect run_command("run five --today 2026-11-18") == CommandResult {
     exit_code: 1,
-    stderr: "submittals: documents.csv, row 5: title is blank, since #REF! is a spreadsheet's error\n",
+    stderr: "submittals: documents.csv, row 5: title is blank, since #REF! is a spreadsheet's error\n"
+      + "submittals: steps.csv, row 4: FAT-300 isn't on the document list\n",
   }
 }
 
