@@ -62,3 +62,10 @@ write("dispatches.csv", "transmittal,sent,document",
       [f"{bundle},{bundle * 5 + 2}.3.2021,{n}" for bundle in range(1, 5) for n in NUMBERS])
 assert submittals(30, "run", "p").count("released") == 200
 assert "4 by the customer, 12 by the supplier" in submittals(30, "history", "p", "DOC-1999")
+
+# Every go-ahead on revision 2 was really a rejection. The correction stays, and moves no day.
+before = submittals(30, "report", "p")
+mistyped = Path("p/reviews/2.csv")
+mistyped.write_text(mistyped.read_text().replace("conditional", "rejected"))
+assert submittals(30, "run", "p", *[f"--reread={n}" for n in NUMBERS]).endswith(before)
+assert submittals(30, "history", "p", "DOC-1999").count("rejected") == 3
