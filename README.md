@@ -146,4 +146,4 @@ These rules are proved:
 
 **Only tested, besides what's named above:** what the reports, the cover sheets and the blank review sheets say, that the files in issued/ are left alone, that two runs take turns, and that a kill, a power cut or a failing disk leaves a whole bundle or none.
 
-The whole program is also compared with a day-by-day model (src/model.tests), on made-up stories of two drawings (src/story.tests). They include late and contradictory reviews, reused comment numbers, removed sheets, files and answers, earlier revisions that are listed again, spreadsheets' errors, each kind of line break, changed review periods, dispatch dates that are corrected, removed or impossible, go-aheads and the steps that accept them, documents that leave the list, and `--reread`.
+The whole program is also compared with a day-by-day model (src/model.tests), on made-up stories of two drawings (src/story.tests). They include late and contradictory reviews, reused comment numbers, removed sheets, files and answers, earlier revisions that are listed again, spreadsheets' errors, each kind of line break, changed review periods, dispatch dates that are corrected, removed or impossible, go-aheads and the steps that accept them, documents that leave the list, and `--reread`, with corrections to earlier verdicts.

@@ -32,7 +32,7 @@ claim never uses files except [files.read, io.lock, archive.stage, archive.save,
 // Tracks the documents that a customer has to approve, and bundles the next submission.
 data Options {
   today: Date?,        // act as on this date, such as 2027-03-31
-  reread: List<Text>,  // read this document's latest review afresh, or reject a go-ahead
+  reread: List<Text>,  // read this document's latest review afresh, and any mended go-ahead
   command: Command,
 }
 
