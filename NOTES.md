@@ -18,6 +18,7 @@
 12. A go-ahead is only for the revision that got the verdict. It's never in force once a later revision has been rejected, or while an open comment of its document is unanswered.
 13. A conditional verdict never makes a step `released`, closes a comment or leaves a day uncharged.
 14. A date that's accepted in dispatches.csv never changes what's approved, which steps may start, or what goes into a bundle.
+15. Correcting an earlier verdict never puts a go-ahead in force, and changes no day's charge, comment or issued cover sheet.
 
 ## Other rules
 - Days are calendar days. A day belongs to whoever holds the document when it ends. So the day of sending is the customer's, the day of return is the supplier's, and today isn't charged yet. A bundle counts as sent on its date in dispatches.csv, or else on the day of its run. A revision that was withdrawn before that date counts as sent on the day of its withdrawal.

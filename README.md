@@ -60,7 +60,7 @@ A workbook in reviews/ (.xlsx, .xlsm, .xls or .ods) stops the command until you 
 
 An answer that is a single word, beginning with `#` and then a letter, is a spreadsheet's error and counts as a blank answer. So `#N/A`, `#I/T`, `#REF!`, `#DIV/0!` and `#NAVN?` answer nothing, while `N/A`, `#3` and `#B2 is corrected` are answers. `0`, `Err:502` and `#¡REF!` count as answers too, though a failed lookup can give them.
 
-Such an error also counts as blank under document, title and revision in documents.csv, and in the three columns of project.csv. So that revision is held, and the others are mistakes. One that has already been issued stays, and review sheets and answers can still name it.
+A spreadsheet's error also counts as blank under document, title and revision in documents.csv, and in the three columns of project.csv. So that revision is held, and the others are mistakes. One that has already been issued stays, and review sheets and answers can still name it.
 
 A document whose number and file both change is a new document, and goes out without the old number's comments. Those that are open and unanswered stay in the report until answers.csv answers them, as for any document that leaves the list, but they hold back nothing.
 
