@@ -1,3 +1,5 @@
+import unicode
+import ./document
 import ./lists
 import ./samples { comment_on, contract, day, ledger_after_sending, listed_at, review_of, sheet_of }
 
@@ -137,6 +139,12 @@ fn expect_round_trip(number: Str, revision: Str) {
   var documents = lists.read_documents(sheet_of(list.take_text()), book, edit problems).values()
   for edit listed in documents { listed.content = :present("hash") }
 
+  code = sheet.to_code(unicode.trim(number))
+  if document.is_spreadsheet_error(code) {
+    expect problems == ["x.csv, row 2: document is blank, since {code} is a spreadsheet's error"]
+    return
+  }
+
   issued = book.issue(contract, documents, day(2)) else {
     expect problems == ["x.csv, row 2: document is blank"] or documents[0].revision == ""
     return
@@ -157,7 +165,7 @@ test "a filled-in blank sheet approves what was sent" (number: Text, revision: T
 }
 
 test "the blank sheet keeps names that a spreadsheet would change, or that have odd capitals" {
-  for name in ["-", "007", "1E5", "'A", "''A", "'=A", "''=A", "''01", "' 1", "a;\"b"] {
+  for name in ["-", "007", "1E5", "'A", "''A", "'=A", "''=A", "''01", "' 1", "a;\"b", "#1", "#a"] {
     expect_round_trip(name, name)
   }
 
