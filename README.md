@@ -56,7 +56,7 @@ Sheets are CSV in UTF-8, with commas or semicolons, and may have other columns t
 | answers.csv | document, revision, comment_no, answer | The revision is the one that was commented on. Keep each answer until it's approved |
 | dispatches.csv | transmittal, sent | Optional. The day on which a bundle really went out, as explained below |
 
-A workbook in reviews/ (.xlsx, .xlsm, .xls or .ods) stops the command until you save it as a .csv of the same name, in the same folder. A symbolic link anywhere under reviews/ stops it too, though reviews/ itself may be one.
+A workbook in reviews/ (.xlsx, .xlsm, .xls or .ods) stops the command until you save it as a .csv of the same name, in the same folder. A symbolic link anywhere under reviews/ stops it too, though reviews/ itself may be a link to another folder in the project.
 
 An answer that is a single word, beginning with `#` and then a letter, is a spreadsheet's error and counts as a blank answer. So `#N/A`, `#I/T`, `#REF!`, `#DIV/0!` and `#NAVN?` answer nothing, while `N/A`, `#3` and `#B2 is corrected` are answers. `0`, `Err:502` and `#¡REF!` count as answers too, though a failed lookup can give them.
 
