@@ -1,8 +1,5 @@
 # Notes
 
-## Open questions
-- **May a file go out again, unchanged, if it was issued with a spreadsheet's error for its number or revision?** Today it can't. Such a number can't be kept on the list to renumber it on purpose, so its file is a mistake under any other. Under a new revision, the file is held as the same as the earlier one's. Either way, the file has to be revised.
-
 ## Rules that must always hold
 1. An approval counts only for the revision that the customer reviewed.
 2. A manufacturing step is released only when every document that it needs is approved.
@@ -39,7 +36,7 @@
 - A comment is open until the customer approves a revision that went out with its answer. Until then, every cover sheet for that document repeats both.
 - A spreadsheet's error that's already on an issued cover sheet stays in the history as that revision's answer, so approving that revision closes the comment.
 - A row with nothing but spreadsheets' errors is a mistake, and isn't passed over as an empty row is.
-- A revision that went out named by a spreadsheet's error can't be listed, so its approval releases no step. A later cover sheet still names it beside each of its open comments.
+- A revision that went out named by a spreadsheet's error can't be listed, so its approval releases no step. A file that was issued with one for its number or revision has to be revised before it goes out again. A later cover sheet still names that revision beside each of its open comments.
 - A comment may arrive late, on any revision that has a verdict. It holds the next revision, but doesn't undo an approval.
 - Once a run has recorded a review sheet, removing the sheet changes nothing. A sheet that contradicts the record is a mistake.
 - Comments that differ only in the kind of line break (LF, CRLF or CR) are the same comment, also for `--reread`.
