@@ -5,35 +5,14 @@ import server/scenarios {
 }
 import ./correction_example
 import ./dispatch_example
+import ./end_to_end/harness {
+  answer_comment, contents, first_round, list_revision_b, on_day, prepare_second_bundle, refusal,
+  with_project, write_answers, write_dispatches, write_documents, write_older_ledger, write_review,
+  write_steps,
+}
 import ./go_ahead_example
 import ./story
 import ./worked_example
-
-const list_headings = "document,title,revision,file\n"
-const review_headings = "document,revision,returned,verdict,comment_no,comment\n"
-
-fn with_project(scene: fn(), settings: [Str] = []) {
-  scenarios.run(main, autostart: false, settings: settings, () => {
-    write_file("p/project.csv", "project,supplier,customer\nHavørn,Fjord Ventil,Nordhav\n")
-    write_file("p/documents.csv", "{list_headings}GA-1,Valve,A,pdf/ga.pdf\nWP-1,Welding,A,wp.pdf\n")
-    write_file(
-      "p/steps.csv",
-      "step,start,document\nWeld,2021-04-01,GA-1\nWeld,,WP-1\nForge,2021-03-20,GA-1\n",
-    )
-    write_file("p/pdf/ga.pdf", "valve A")
-    write_file("p/wp.pdf", "welding A")
-    scene()
-  })
-}
-
-// Runs a command on a day of March 2021.
-fn on_day(day: Int, command: Str) -> CommandResult {
-  run_command("{command} --today 2021-03-{day.zero_pad(2)}")
-}
-
-fn refusal(message: Str) -> CommandResult {
-  CommandResult { exit_code: 1, stderr: "submittals: {message}\n" }
-}
 
 test "the report on a new project" with scenarios {
   with_project(() => {
@@ -68,8 +47,8 @@ test "the report on a new project" with scenarios {
 
 test "the mistakes in every sheet are shown together" with scenarios {
   with_project(() => {
-    write_file("p/steps.csv", "step,start,document\nWeld,2021-04-01,GA-2\n")
-    write_file("p/reviews/march/R.CSV", "{review_headings}GA-1,A,2021-03-01,approved,,\n")
+    write_steps("Weld,2021-04-01,GA-2\n")
+    write_review("march/R.CSV", "GA-1,A,2021-03-01,approved,,\n")
     expect on_day(1, "report p") == refusal("""
       steps.csv, row 2: GA-2 isn't on the document list
       submittals: reviews/march/R.CSV, row 2: GA-1 revision A has never been sent
@@ -99,7 +78,7 @@ test "a workbook stops the run until it has been saved as CSV" with scenarios {
     expect on_day(1, "run p") == refusal(workbook_mistake(name, ending))
     expect read_file("p/ledger.json") is none
 
-    write_file("p/reviews/{name}.{each("csv", "CSV")}", review_headings)
+    write_review("{name}.{each("csv", "CSV")}", "")
     ran = on_day(1, "run p")
     expect ran.exit_code == 0 and ran.stdout.starts_with("Issued T-0001.")
     expect ran.stderr
@@ -110,7 +89,7 @@ test "a workbook stops the run until it has been saved as CSV" with scenarios {
 test "no other sheet stands in for a workbook" with scenarios {
   with_project(() => {
     for name in ["r.1.xlsx", "r.csv", "r.2.csv", "r.10.csv", "march/r.1.csv", "r.1.csv/x.csv"] {
-      write_file("p/reviews/{name}", review_headings)
+      write_review("{name}", "")
     }
 
     expect on_day(1, "run p") == refusal(workbook_mistake("r.1", "xlsx"))
@@ -135,7 +114,7 @@ test "each workbook is listed with the other mistakes, unless it's hidden" with 
 test "a hidden folder of reviews is passed over" with scenarios {
   with_project(() => {
     before = on_day(1, "report p")
-    write_file("p/reviews/.old/1.csv", "{review_headings}GA-1,A,2021-03-01,approved,,\n")
+    write_review(".old/1.csv", "GA-1,A,2021-03-01,approved,,\n")
     expect on_day(1, "report p") == before
   })
 }
@@ -160,29 +139,6 @@ test "a wrong command line and a missing file have their own exit codes" with sc
       stderr: "submittals: \"p/steps.csv\": no such file or folder\n",
     }
   })
-}
-
-fn contents(path: Str) -> Text { read_file(path) else panic("the file is missing") }
-
-// Both documents go out on day 1. On day 5, GA-1 is rejected with a comment and WP-1 is approved.
-fn first_round() {
-  expect on_day(1, "run p").stdout.starts_with("Issued T-0001.")
-  write_file(
-    "p/reviews/1.csv",
-    "{review_headings}GA-1,A,2021-03-05,rejected,1,Too thin\nWP-1,A,2021-03-05,approved,,\n",
-  )
-}
-
-fn list_revision_b() {
-  write_file(
-    "p/documents.csv",
-    "{list_headings}GA-1,Gate valve,B,pdf/ga.pdf\nWP-1,Welding,A,wp.pdf\n",
-  )
-  write_file("p/pdf/ga.pdf", "valve B")
-}
-
-fn answer_comment() {
-  write_file("p/answers.csv", "document,revision,comment_no,answer\nGA-1,A,1,Now 12 mm\n")
 }
 
 test "a comment holds a revision back until it's answered, even if its sheet is gone"
@@ -228,8 +184,8 @@ test "taking a document off the list doesn't shed its comments or its days" with
   with_project(() => {
     first_round()
     answer_comment()
-    write_file("p/documents.csv", "{list_headings}WP-1,Welding,A,wp.pdf\n")
-    write_file("p/steps.csv", "step,start,document\n")
+    write_documents("WP-1,Welding,A,wp.pdf\n")
+    write_steps("")
     expect report.one_line(on_day(6, "run p").stdout)
       .ends_with("GA-1 4 1 (no longer on the document list)")
 
@@ -245,7 +201,7 @@ test "taking a document off the list doesn't shed its comments or its days" with
 test "today can't be before a recorded review of any document" with scenarios {
   with_project(() => {
     _ = on_day(1, "run p")
-    write_file("p/reviews/1.csv", "{review_headings}{each("GA-1", "WP-1")},A,2021-03-05,approved,,")
+    write_review("1.csv", "{each("GA-1", "WP-1")},A,2021-03-05,approved,,")
     _ = on_day(5, "run p")
     remove_file("p/reviews/1.csv")
     expect on_day(4, each("run p", "report p", "history p GA-1"))
@@ -260,12 +216,6 @@ test "a run can't go back in time, or into the future" with scenarios {
       == refusal("today can't be 2021-03-01, since the ledger goes up to 2021-03-02")
     expect run_command("run p --today 9021-03-03") == refusal("a run can't be dated in the future")
   })
-}
-
-fn prepare_second_bundle() {
-  first_round()
-  list_revision_b()
-  answer_comment()
 }
 
 test "whatever fails, a bundle is issued whole or not at all" with scenarios {
@@ -343,7 +293,7 @@ test "a mistyped approval is corrected only on request" with scenarios {
   with_project(() => {
     first_round()
     _ = on_day(6, "run p")
-    write_file("p/reviews/1.csv", "{review_headings}WP-1,A,2021-03-05,rejected,1,Preheat\n")
+    write_review("1.csv", "WP-1,A,2021-03-05,rejected,1,Preheat\n")
     expect on_day(7, "run p").exit_code == 1
     expect on_day(7, "run p --reread WP-2") == refusal("WP-2 has never been sent")
 
@@ -366,7 +316,7 @@ test "a review that a later cover sheet rests on can't be corrected" with scenar
   with_project(() => {
     prepare_second_bundle()
     _ = on_day(8, "run p")
-    write_file("p/reviews/1.csv", "{review_headings}GA-1,A,2021-03-05,approved,,\n")
+    write_review("1.csv", "GA-1,A,2021-03-05,approved,,\n")
     expect on_day(9, "run p --reread GA-1") == refusal(
       "reviews/1.csv, row 2: GA-1 revision A is already recorded as rejected on 2021-03-05"
     )
@@ -377,7 +327,7 @@ test "a document's history accounts for every day" with scenarios {
   with_project(() => {
     prepare_second_bundle()
     _ = on_day(8, "run p")
-    write_file("p/reviews/2.csv", "{review_headings}GA-1,B,2021-03-18,approved,,\n")
+    write_review("2.csv", "GA-1,B,2021-03-18,approved,,\n")
     expect on_day(30, "history p ga-2") == refusal("ga-2 has never been sent")
     expect on_day(30, "history p ga-1").stdout == """
       GA-1 on 2021-03-30
@@ -421,10 +371,7 @@ test "the program agrees with the owner's example of corrections" with scenarios
 test "a stray space in a step's name doesn't release it" with scenarios {
   with_project(() => {
     first_round()
-    write_file(
-      "p/steps.csv",
-      "step,start,document\nWeld overlay,2021-04-01,WP-1\nWeld  overlay,2021-04-01,GA-1\n",
-    )
+    write_steps("Weld overlay,2021-04-01,WP-1\nWeld  overlay,2021-04-01,GA-1\n")
     printed = on_day(6, "report p").stdout
     expect printed.count("released") == 0
     expect printed.contains("Weld overlay  BLOCKED  supplier: GA-1")
@@ -435,7 +382,7 @@ test "an answer that can't be seen doesn't let a revision out" with scenarios {
   with_project(() => {
     first_round()
     list_revision_b()
-    write_file("p/answers.csv", "document,revision,comment_no,answer\nGA-1,A,1,\u{200b}\n")
+    write_answers("GA-1,A,1,\u{200b}\n")
     expect on_day(6, "run p").stdout.starts_with("Nothing is ready")
   })
 }
@@ -479,11 +426,11 @@ test "a warning is given however the command ends" with scenarios {
 test "a rejected revision doesn't go out again when a spreadsheet changes its number"
     with scenarios {
   with_project(() => {
-    write_file("p/steps.csv", "step,start,document\n")
-    write_file("p/documents.csv", "{list_headings}100.10,Valve,A,pdf/ga.pdf\n")
+    write_steps("")
+    write_documents("100.10,Valve,A,pdf/ga.pdf\n")
     _ = on_day(1, "run p")
-    write_file("p/reviews/1.csv", "{review_headings}100.10,A,2021-03-05,rejected,1,Too thin\n")
-    write_file("p/documents.csv", "{list_headings}100.1,Valve,A,pdf/ga.pdf\n")
+    write_review("1.csv", "100.10,A,2021-03-05,rejected,1,Too thin\n")
+    write_documents("100.1,Valve,A,pdf/ga.pdf\n")
     expect on_day(6, "run p")
       == refusal("documents.csv: the file of 100.1 was sent as 100.10, so list it as 100.10")
   })
@@ -495,7 +442,7 @@ test "correcting a date doesn't send a revision past a comment whose sheet is go
     _ = on_day(6, "run p")
     list_revision_b()
     remove_file("p/reviews/1.csv")
-    write_file("p/reviews/2.csv", "{review_headings}GA-1,A,2021-03-04,rejected,,\n")
+    write_review("2.csv", "GA-1,A,2021-03-04,rejected,,\n")
 
     ran = on_day(7, "run p --reread GA-1")
     expect read_file("p/issued/T-0002/cover.html") is none
@@ -505,9 +452,7 @@ test "correcting a date doesn't send a revision past a comment whose sheet is go
 
     // The user puts the comment back, or else meant to drop it.
     is_put_back = each(false, true)
-    if is_put_back {
-      write_file("p/reviews/3.csv", "{review_headings}GA-1,A,,,1,Too thin\n")
-    }
+    if is_put_back { write_review("3.csv", "GA-1,A,,,1,Too thin\n") }
 
     expect on_day(7, "run p").stdout
       .starts_with(if is_put_back { "Nothing is ready" } else { "Issued T-0002." })
@@ -518,31 +463,10 @@ test "a lookup that hasn't found an answer doesn't let a revision out" with scen
   with_project(() => {
     first_round()
     list_revision_b()
-    write_file("p/answers.csv", "document,revision,comment_no,answer\nGA-1,A,1,#N/A\n")
+    write_answers("GA-1,A,1,#N/A\n")
     held = on_day(6, "run p").stdout
     expect held.starts_with("Nothing is ready") and held.contains("UNANSWERED  Too thin")
   })
-}
-
-// An earlier release sent GA-1 revision B on day 8, with #N/A for an answer.
-fn write_older_ledger() {
-  comment = `{"id": {"revision": "A", "number": "1"}, "text": "Too thin.\r\nToo long."}`
-  write_file(
-    "p/ledger.json",
-    [
-      `{"histories": {"GA-1": {"rounds": [`,
-      `{"revision": "A", "sha256": "a", "transmittal": 1, "sent": "2021-03-01", "replies": [],`,
-      `"review": {"returned": "2021-03-05", "verdict": "rejected"}},`,
-      `{"revision": "B", "sha256": "b", "transmittal": 2, "sent": "2021-03-08",`,
-      `"replies": [{"comment": COMMENT, "answer": "#N/A"}]}],`,
-      `"comments": [COMMENT]}}, "covers": ["cover 1", "cover 2"]}`,
-    ].join("").replace("COMMENT", comment),
-  )
-  for number in 1..=2 {
-    write_file("p/issued/T-000{number}/cover.html", "cover {number}")
-  }
-
-  list_revision_b()
 }
 
 test "a spreadsheet's error that has been issued stays as it is" with scenarios {
@@ -556,10 +480,10 @@ test "a spreadsheet's error that has been issued stays as it is" with scenarios 
 test "a review sheet can be saved again with Windows line endings" with scenarios {
   with_project(() => {
     _ = on_day(1, "run p")
-    review = "{review_headings}GA-1,A,2021-03-05,rejected,1,\"Too thin.\nToo long.\"\n"
-    write_file("p/reviews/1.csv", review)
+    review = "GA-1,A,2021-03-05,rejected,1,\"Too thin.\nToo long.\"\n"
+    write_review("1.csv", review)
     before = on_day(6, "run p")
-    write_file("p/reviews/1.csv", review.replace("\n", "\r\n"))
+    write_file("p/reviews/1.csv", contents("p/reviews/1.csv").replace("\n", "\r\n"))
     expect before.exit_code == 0 and on_day(6, "run p") == before
   })
 }
@@ -569,7 +493,7 @@ test "an older ledger's comment is the same with any kind of line break" with sc
     write_older_ledger()
     before = on_day(9, "report p")
     comment = "Too thin.{each("\n", "\r\n", "\r")}Too long."
-    write_file("p/reviews/1.csv", "{review_headings}GA-1,A,,,1,\"{comment}\"\n")
+    write_review("1.csv", "GA-1,A,,,1,\"{comment}\"\n")
     expect before.exit_code == 0 and on_day(9, "report p") == before
   })
 }
@@ -577,11 +501,11 @@ test "an older ledger's comment is the same with any kind of line break" with sc
 test "--reread doesn't take another kind of line break for a rewording" with scenarios {
   with_project(() => {
     _ = on_day(1, "run p")
-    review = "{review_headings}GA-1,A,2021-03-05,rejected,1,\"Too thin.|Too long.\"\n"
-    write_file("p/reviews/1.csv", review.replace("|", each("\n", "\r\n", "\r")))
+    review = "GA-1,A,2021-03-05,rejected,1,\"Too thin.|Too long.\"\n"
+    write_review("1.csv", review.replace("|", each("\n", "\r\n", "\r")))
     _ = on_day(6, "run p")
 
-    write_file("p/reviews/1.csv", review.replace("|", each("\n", "\r\n", "\r")))
+    write_review("1.csv", review.replace("|", each("\n", "\r\n", "\r")))
     list_revision_b()
     answer_comment()
     ran = on_day(7, "run p --reread GA-1")
@@ -590,9 +514,9 @@ test "--reread doesn't take another kind of line break for a rewording" with sce
 }
 
 fn list_with_period(revision: Str, days: Int) {
-  write_file(
-    "p/documents.csv",
-    "document,title,revision,file,review_days\nGA-1,Valve,{revision},pdf/ga.pdf,{days}\nWP-1,Welding,,,\n",
+  write_documents(
+    "GA-1,Valve,{revision},pdf/ga.pdf,{days}\nWP-1,Welding,,,\n",
+    more_headings: ",review_days",
   )
 }
 
@@ -620,24 +544,18 @@ test "a renumbered document goes out, and its old number's comment stays until i
     with scenarios {
   with_project(() => {
     first_round()
-    write_file("p/steps.csv", "step,start,document\n")
-    write_file("p/documents.csv", "{list_headings}GA-2,Valve,B,pdf/ga.pdf\n")
+    write_steps("")
+    write_documents("GA-2,Valve,B,pdf/ga.pdf\n")
     write_file("p/pdf/ga.pdf", "valve B")
     row = "GA-1      A    1    UNANSWERED  Too thin"
     ran = on_day(6, "run p").stdout
     expect ran.starts_with("Issued T-0002.") and ran.contains(row)
 
-    write_file(
-      "p/answers.csv",
-      "document,revision,comment_no,answer\nGA-1,A,1,{each("", "#N/A")}\n",
-    )
+    write_answers("GA-1,A,1,{each("", "#N/A")}\n")
     expect on_day(6, "report p").stdout.contains(row)
 
     // Two answers are no mistake here, since neither goes on a cover sheet.
-    write_file(
-      "p/answers.csv",
-      "document,revision,comment_no,answer\nGA-1,A,1,Yes\n{each("", "GA-1,A,1,No")}",
-    )
+    write_answers("GA-1,A,1,Yes\n{each("", "GA-1,A,1,No")}")
     answered = on_day(6, "report p")
     expect answered.exit_code == 0 and not answered.stdout.contains("OPEN COMMENTS")
   })
@@ -646,14 +564,14 @@ test "a renumbered document goes out, and its old number's comment stays until i
 test "a conditional verdict is recorded, shown and corrected like the others" with scenarios {
   with_project(() => {
     _ = on_day(1, "run p")
-    write_file("p/reviews/1.csv", "{review_headings}GA-1,A,2021-03-05,Conditional,,\n")
+    write_review("1.csv", "GA-1,A,2021-03-05,Conditional,,\n")
     expect on_day(6, "run p").stdout.contains("Forge  BLOCKED  supplier: GA-1")
 
     remove_file("p/reviews/1.csv")
     expect report.one_line(on_day(7, "history p GA-1").stdout)
       .ends_with("A 4 2 T-0001 2021-03-01 2021-03-05 conditional")
 
-    write_file("p/reviews/1.csv", "{review_headings}GA-1,A,2021-03-05,approved,,\n")
+    write_review("1.csv", "GA-1,A,2021-03-05,approved,,\n")
     expect on_day(7, "run p").stderr.contains("is already recorded as conditional on 2021-03-05")
     expect on_day(7, "run p --reread GA-1").stdout.contains("Forge  released")
   })
@@ -662,13 +580,13 @@ test "a conditional verdict is recorded, shown and corrected like the others" wi
 test "removing a rejection's sheet doesn't bring back a go-ahead, unless it's reread"
     with scenarios {
   with_project(() => {
-    write_file("p/steps.csv", "step,start,document,Go ahead\nForge,2021-03-20,GA-1,yes\n")
+    write_steps("Forge,2021-03-20,GA-1,yes\n", more_headings: ",Go ahead")
     _ = on_day(1, "run p")
-    write_file("p/reviews/1.csv", "{review_headings}GA-1,A,2021-03-05,conditional,,\n")
+    write_review("1.csv", "GA-1,A,2021-03-05,conditional,,\n")
     list_revision_b()
     expect on_day(6, "run p").stdout.contains("Forge  conditional")
 
-    write_file("p/reviews/2.csv", "{review_headings}GA-1,B,2021-03-07,rejected,,\n")
+    write_review("2.csv", "GA-1,B,2021-03-07,rejected,,\n")
     _ = on_day(7, "run p")
     remove_file("p/reviews/2.csv")
     stopped = on_day(8, "run p").stdout
@@ -677,26 +595,24 @@ test "removing a rejection's sheet doesn't bring back a go-ahead, unless it's re
   })
 }
 
-fn dispatch(rows: Str) { write_file("p/dispatches.csv", "transmittal,sent\n{rows}") }
-
 test "a run doesn't remember a dispatch date" with scenarios {
   with_project(() => {
     first_round()
     (before, book) = (on_day(6, "run p"), contents("p/ledger.json"))
     for sent in [5, 3] {
-      dispatch("1,{sent}.3.2021")
+      write_dispatches("1,{sent}.3.2021")
       expect report.one_line(on_day(6, "run p").stdout).contains("GA-1 {5 - sent} 1 A supplier")
       expect contents("p/ledger.json") == book
     }
 
-    if each(false, true) { dispatch("") } else { remove_file("p/dispatches.csv") }
+    if each(false, true) { write_dispatches("") } else { remove_file("p/dispatches.csv") }
     expect on_day(6, "run p") == before
   })
 }
 
 test "a bundle can't be given a date by the run that issues it" with scenarios {
   with_project(() => {
-    dispatch("1,2021-03-01")
+    write_dispatches("1,2021-03-01")
     expect on_day(1, "run p") == refusal("dispatches.csv, row 2: transmittal 1 hasn't been issued")
     expect read_file("p/ledger.json") is none and read_file("p/issued/T-0001/cover.html") is none
   })
@@ -705,29 +621,29 @@ test "a bundle can't be given a date by the run that issues it" with scenarios {
 test "a dispatch date after a return is a mistake until the review is corrected" with scenarios {
   with_project(() => {
     _ = on_day(1, "run p")
-    write_file("p/reviews/1.csv", "{review_headings}WP-1,A,2021-03-03,approved,,\n")
+    write_review("1.csv", "WP-1,A,2021-03-03,approved,,\n")
     if each(false, true) {
       _ = on_day(3, "run p")
       remove_file("p/reviews/1.csv")
     }
 
-    dispatch("1,2021-03-04")
+    write_dispatches("1,2021-03-04")
     expect on_day(9, each("run p", "report p", "history p GA-1")) == refusal(
       "dispatches.csv, row 2: T-0001 can't have gone out on 2021-03-04, "
         + "since WP-1 revision A came back on 2021-03-03"
     )
     expect run_command("cover p 1").stdout == contents("p/issued/T-0001/cover.html")
 
-    write_file("p/reviews/1.csv", "{review_headings}WP-1,A,2021-03-08,approved,,\n")
+    write_review("1.csv", "WP-1,A,2021-03-08,approved,,\n")
     expect report.one_line(on_day(9, "run p --reread WP-1").stdout).contains("WP-1 4 0 A approved")
   })
 }
 
 // GA-1 revision A was rejected on day 5, but is entered as conditional, and that run sends B.
 fn mistype_a_rejection() {
-  write_file("p/steps.csv", "step,start,document,go_ahead\nForge,2021-03-20,GA-1,yes\n")
+  write_steps("Forge,2021-03-20,GA-1,yes\n", more_headings: ",go_ahead")
   _ = on_day(1, "run p")
-  write_file("p/reviews/1.csv", "{review_headings}GA-1,A,2021-03-05,conditional,1,Too thin\n")
+  write_review("1.csv", "GA-1,A,2021-03-05,conditional,1,Too thin\n")
   list_revision_b()
   answer_comment()
   ran = on_day(6, "run p").stdout
@@ -738,7 +654,7 @@ test "a mistyped go-ahead can be taken back after the next revision has gone out
   with_project(() => {
     mistype_a_rejection()
     before = on_day(7, "history p GA-1").stdout
-    write_file("p/reviews/1.csv", "{review_headings}GA-1,A,2021-03-05,rejected,,\n")
+    write_review("1.csv", "GA-1,A,2021-03-05,rejected,,\n")
     corrected = on_day(7, "run p --reread ga-1")
     expect corrected.exit_code == 0 and corrected.stderr == ""
     expect corrected.stdout.contains("Forge  BLOCKED")
@@ -754,14 +670,14 @@ test "a rejected file doesn't go out again under the number that its document ha
     with scenarios {
   with_project(() => {
     first_round()
-    write_file("p/steps.csv", "step,start,document\n")
-    write_file("p/documents.csv", "{list_headings}GA-1,Valve,,\nGB-1,Valve,B,pdf/ga.pdf\n")
+    write_steps("")
+    write_documents("GA-1,Valve,,\nGB-1,Valve,B,pdf/ga.pdf\n")
     write_file("p/pdf/ga.pdf", "valve B")
     answer_comment()
     expect on_day(6, "run p").stdout.starts_with("Issued T-0002.")
 
-    write_file("p/reviews/2.csv", "{review_headings}GB-1,B,2021-03-07,rejected,1,Wrong grade\n")
-    write_file("p/documents.csv", "{list_headings}GA-1,Valve,B,pdf/ga.pdf\n")
+    write_review("2.csv", "GB-1,B,2021-03-07,rejected,1,Wrong grade\n")
+    write_documents("GA-1,Valve,B,pdf/ga.pdf\n")
     expect on_day(8, "run p")
       == refusal("documents.csv: the file of GA-1 was sent as GB-1, so list it as GB-1")
   })
@@ -769,12 +685,12 @@ test "a rejected file doesn't go out again under the number that its document ha
 
 test "a failed lookup in the document list doesn't go onto a cover sheet" with scenarios {
   with_project(() => {
-    write_file("p/steps.csv", "step,start,document\n")
-    write_file("p/documents.csv", "{list_headings}GA-1,#REF!,#N/A,pdf/ga.pdf\n")
+    write_steps("")
+    write_documents("GA-1,#REF!,#N/A,pdf/ga.pdf\n")
     expect on_day(1, "run p")
       == refusal("documents.csv, row 2: title is blank, since #REF! is a spreadsheet's error")
 
-    write_file("p/documents.csv", "{list_headings}GA-1,Valve,#N/A,pdf/ga.pdf\n")
+    write_documents("GA-1,Valve,#N/A,pdf/ga.pdf\n")
     held = on_day(1, "run p").stdout
     expect held.starts_with("Nothing is ready") and held.contains("write it, and list its revision")
   })
@@ -791,19 +707,16 @@ test "a number and a revision that went out as errors can still be reviewed and 
       "documents.csv: the file of GA-1 was sent as #REF!, which can't be listed, so revise the file"
     )
 
-    write_file("p/steps.csv", "step,start,document\n")
-    write_file("p/documents.csv", "{list_headings}WP-1,Welding,B,wp.pdf\n")
+    write_steps("")
+    write_documents("WP-1,Welding,B,wp.pdf\n")
     write_file("p/wp.pdf", "welding B")
-    write_file(
-      "p/reviews/1.csv",
-      "{review_headings}#REF!,#N/A,2021-03-05,rejected,1,Thin\nWP-1,#N/A,2021-03-05,rejected,1,Cold\n",
+    write_review(
+      "1.csv",
+      "#REF!,#N/A,2021-03-05,rejected,1,Thin\nWP-1,#N/A,2021-03-05,rejected,1,Cold\n",
     )
     expect on_day(6, "run p").stdout.count("UNANSWERED") == 2
 
-    write_file(
-      "p/answers.csv",
-      "document,revision,comment_no,answer\n#REF!,#N/A,1,Thicker\nWP-1,#N/A,1,Preheated\n",
-    )
+    write_answers("#REF!,#N/A,1,Thicker\nWP-1,#N/A,1,Preheated\n")
     ran = on_day(7, "run p")
     expect ran.stdout.starts_with("Issued T-0002.") and ran.stderr == ""
     expect not ran.stdout.contains("UNANSWERED")
@@ -814,11 +727,11 @@ test "a number and a revision that went out as errors can still be reviewed and 
 test "a bundle may go out after one of its revisions has been withdrawn" with scenarios {
   with_project(() => {
     _ = on_day(6, "run p")
-    write_file("p/reviews/1.csv", "{review_headings}GA-1,A,2021-03-06,withdrawn,,\n")
+    write_review("1.csv", "GA-1,A,2021-03-06,withdrawn,,\n")
     list_revision_b()
     expect on_day(6, "run p").stdout.starts_with("Issued T-0002.")
 
-    dispatch("1,2021-03-10\n2,2021-03-10")
+    write_dispatches("1,2021-03-10\n2,2021-03-10")
     ran = on_day(21, "report p")
     expect ran.stderr == "" and ran.stdout.contains("review rev A from T-0001, due in 3 days")
     expect report.one_line(ran.stdout)
