@@ -3,16 +3,12 @@ import server/scenarios {
   CommandResult, check_all_or_nothing, check_concurrent, main_host, read_file, remove_file,
   run_command, write_file,
 }
-import ./correction_example
-import ./dispatch_example
 import ./end_to_end/harness {
   answer_comment, contents, first_round, list_revision_b, on_day, prepare_second_bundle, refusal,
   with_project, write_answers, write_dispatches, write_documents, write_older_ledger, write_review,
   write_steps,
 }
-import ./go_ahead_example
 import ./story
-import ./worked_example
 
 test "the report on a new project" with scenarios {
   with_project(() => {
@@ -350,22 +346,6 @@ test "a document's history accounts for every day" with scenarios {
 test "the program agrees with a day-by-day model" (seed: u32) with scenarios {
   set_time_limit(300s)
   with_project(() => story.compare_story(seed))
-}
-
-test "the program agrees with the owner's worked example" with scenarios {
-  scenarios.run(main, autostart: false, () => worked_example.compare_commands())
-}
-
-test "the program agrees with the owner's example of go-aheads" with scenarios {
-  scenarios.run(main, autostart: false, () => go_ahead_example.compare_commands())
-}
-
-test "the program agrees with the owner's example of dispatch dates" with scenarios {
-  scenarios.run(main, autostart: false, () => dispatch_example.compare_commands())
-}
-
-test "the program agrees with the owner's example of corrections" with scenarios {
-  scenarios.run(main, autostart: false, () => correction_example.compare_commands())
 }
 
 test "a stray space in a step's name doesn't release it" with scenarios {

@@ -30,6 +30,12 @@ pub fn refusal(message: Str) -> CommandResult {
 
 pub fn contents(path: Str) -> Text { read_file(path) else panic("the file is missing") }
 
+// Replaces a piece of text, which the file has to have exactly once.
+pub fn change_file(path: Str, from: Str, to: Str) {
+  expect contents(path).count(from) == 1
+  write_file(path, contents(path).replace(from, to))
+}
+
 pub fn write_documents(rows: Str, more_headings: Str = "") {
   write_file("p/documents.csv", "document,title,revision,file{more_headings}\n{rows}")
 }

@@ -1,15 +1,18 @@
 // The owner's example of go-aheads: eight commands on one project, with all that they print.
 import server/scenarios { CommandResult, run_command, write_file }
+import ./harness { change_file, with_empty_machine }
 
-pub fn compare_commands() {
-  send_all_three()
-  return_two_conditionally()
-  answer_and_resubmit()
-  withdraw_and_comment_late()
-  resubmit_both()
-  reject_one_and_approve_one()
-  correct_the_rejection()
-  mistype_go_ahead()
+test "the program agrees with the owner's example of go-aheads" with scenarios {
+  with_empty_machine(() => {
+    send_all_three()
+    return_two_conditionally()
+    answer_and_resubmit()
+    withdraw_and_comment_late()
+    resubmit_both()
+    reject_one_and_approve_one()
+    correct_the_rejection()
+    mistype_go_ahead()
+  })
 }
 
 fn send_all_three() {
@@ -121,16 +124,7 @@ fn return_two_conditionally() {
 }
 
 fn answer_and_resubmit() {
-  write_file(
-    "job/documents.csv",
-    """
-      document,title,revision,file,resubmit_days
-      GA-100,Arrangement,B,ga.txt,
-      MDS-110,Materials,A,mds.txt,5
-      WPS-200,Welding,A,wps.txt,
-
-      """,
-  )
+  change_file("job/documents.csv", "Arrangement,A", "Arrangement,B")
   write_file("job/ga.txt", "GA B\n")
   write_file("job/answers.csv", "document,revision,comment_no,answer\nGA-100,A,1,1840 kg\n")
   expect run_command("run job --today 2026-11-16") == CommandResult {
@@ -172,16 +166,7 @@ fn answer_and_resubmit() {
 }
 
 fn withdraw_and_comment_late() {
-  write_file(
-    "job/documents.csv",
-    """
-      document,title,revision,file,resubmit_days
-      GA-100,Arrangement,C,ga.txt,
-      MDS-110,Materials,A,mds.txt,5
-      WPS-200,Welding,A,wps.txt,
-
-      """,
-  )
+  change_file("job/documents.csv", "Arrangement,B", "Arrangement,C")
   write_file("job/ga.txt", "GA C\n")
   write_file(
     "job/reviews/2.csv",
@@ -230,26 +215,9 @@ fn withdraw_and_comment_late() {
 }
 
 fn resubmit_both() {
-  write_file(
-    "job/documents.csv",
-    """
-      document,title,revision,file,resubmit_days
-      GA-100,Arrangement,C,ga.txt,
-      MDS-110,Materials,B,mds.txt,5
-      WPS-200,Welding,A,wps.txt,
-
-      """,
-  )
+  change_file("job/documents.csv", "Materials,A", "Materials,B")
   write_file("job/mds.txt", "MDS B\n")
-  write_file(
-    "job/answers.csv",
-    """
-      document,revision,comment_no,answer
-      GA-100,A,1,1840 kg
-      MDS-110,A,1,22 HRC at most
-
-      """,
-  )
+  change_file("job/answers.csv", "1840 kg\n", "1840 kg\nMDS-110,A,1,22 HRC at most\n")
   expect run_command("run job --today 2026-11-25") == CommandResult {
     stdout: """
       Issued T-0003. Send the folder issued/T-0003 to the customer.
@@ -336,15 +304,7 @@ fn reject_one_and_approve_one() {
 }
 
 fn correct_the_rejection() {
-  write_file(
-    "job/reviews/3.csv",
-    """
-      document,revision,returned,verdict,comment_no,comment
-      GA-100,C,2026-12-01,conditional,,
-      MDS-110,B,2026-11-30,approved,,
-
-      """,
-  )
+  change_file("job/reviews/3.csv", "rejected", "conditional")
   expect run_command("run job --today 2026-12-02 --reread GA-100") == CommandResult {
     stdout: """
       Nothing is ready for a new bundle. The latest is issued/T-0003.
@@ -382,20 +342,7 @@ fn correct_the_rejection() {
 }
 
 fn mistype_go_ahead() {
-  write_file(
-    "job/steps.csv",
-    """
-      step,start,document,go_ahead
-      Forge,2026-11-23,MDS-110,yes
-      Machine,2026-12-07,GA-100,yes
-      Machine,,MDS-110,maybe
-      Weld,2026-11-30,GA-100,Yes
-      Weld,,WPS-200,
-      Test,2026-12-21,GA-100,yes
-      Test,,GA-100,
-
-      """,
-  )
+  change_file("job/steps.csv", "MDS-110,no", "MDS-110,maybe")
   expect run_command("run job --today 2026-12-03") == CommandResult {
     exit_code: 1,
     stderr: "submittals: steps.csv, row 4: go_ahead has to be yes, no or blank\n",

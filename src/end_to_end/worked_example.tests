@@ -1,5 +1,18 @@
 // The owner's worked example: seven commands on one project, with all that they print.
 import server/scenarios { CommandResult, run_command, write_file }
+import ./harness { change_file, with_empty_machine }
+
+test "the program agrees with the owner's worked example" with scenarios {
+  with_empty_machine(() => {
+    send_all_three()
+    answer_with_errors()
+    save_the_review_on_windows()
+    shorten_a_review()
+    lengthen_it_and_unlist_a_document()
+    receive_a_workbook()
+    save_it_as_csv()
+  })
+}
 
 const first_review = """
   document,revision,returned,verdict,comment_no,comment
@@ -39,16 +52,8 @@ const held_report = """
 
 const nothing_ready = "Nothing is ready for a new bundle. The latest is issued/T-0001.\n\n"
 
-pub fn compare_commands() {
-  // All three documents go out.
-  write_file(
-    "job/project.csv",
-    """
-      project,supplier,customer
-      Havorn,Ventil AS,Operator ASA
-
-      """,
-  )
+fn send_all_three() {
+  write_file("job/project.csv", "project,supplier,customer\nHavorn,Ventil AS,Operator ASA\n")
   write_file(
     "job/documents.csv",
     """
@@ -96,18 +101,11 @@ pub fn compare_commands() {
 
       """,
   }
+}
 
-  // A lookup's errors answer nothing, so revision B is held.
-  write_file(
-    "job/documents.csv",
-    """
-      document,title,revision,file,review_days
-      GA-100,Arrangement,B,ga.txt,14
-      MDS-110,Materials,A,mds.txt,14
-      WPS-200,Welding,A,wps.txt,14
-
-      """,
-  )
+// A lookup's errors answer nothing, so revision B is held.
+fn answer_with_errors() {
+  change_file("job/documents.csv", "Arrangement,A", "Arrangement,B")
   write_file("job/ga.txt", "GA B\n")
   write_file("job/reviews/first.csv", first_review)
   write_file(
@@ -121,35 +119,24 @@ pub fn compare_commands() {
   )
   expect run_command("run job --today 2026-11-12")
     == CommandResult { stdout: nothing_ready + held_report }
+}
 
-  // The review sheet is saved again on Windows.
+fn save_the_review_on_windows() {
   write_file("job/reviews/first.csv", first_review.replace("\n", "\r\n"))
   expect run_command("run job --today 2026-11-12")
     == CommandResult { stdout: nothing_ready + held_report }
+}
 
-  // A shorter period on the list doesn't move WPS-200's due date.
-  write_file(
-    "job/documents.csv",
-    """
-      document,title,revision,file,review_days
-      GA-100,Arrangement,B,ga.txt,14
-      MDS-110,Materials,A,mds.txt,14
-      WPS-200,Welding,A,wps.txt,5
-
-      """,
-  )
+// A shorter period on the list doesn't move WPS-200's due date.
+fn shorten_a_review() {
+  change_file("job/documents.csv", "wps.txt,14", "wps.txt,5")
   expect run_command("report job --today 2026-11-12") == CommandResult { stdout: held_report }
+}
 
-  // A longer one does. MDS-110 leaves the list, and its comment stays.
-  write_file(
-    "job/documents.csv",
-    """
-      document,title,revision,file,review_days
-      GA-100,Arrangement,B,ga.txt,14
-      WPS-200,Welding,A,wps.txt,30
-
-      """,
-  )
+// A longer one does. MDS-110 leaves the list, and its comment stays.
+fn lengthen_it_and_unlist_a_document() {
+  change_file("job/documents.csv", "wps.txt,5", "wps.txt,30")
+  change_file("job/documents.csv", "MDS-110,Materials,A,mds.txt,14\n", "")
   expect run_command("report job --today 2026-11-12") == CommandResult {
     stdout: """
       Havorn on 2026-11-12
@@ -178,25 +165,22 @@ pub fn compare_commands() {
 
       """,
   }
+}
 
-  // A workbook stops the run.
-  write_file(
-    "job/answers.csv",
-    """
-      document,revision,comment_no,answer
-      GA-100,A,1,#B2 is corrected
-      MDS-110,A,1,N/A
-
-      """,
-  )
+// A workbook stops the run.
+fn receive_a_workbook() {
+  change_file("job/answers.csv", "#N/A", "#B2 is corrected")
+  change_file("job/answers.csv", "#I/T", "N/A")
   write_file("job/reviews/late.XLSX", "PK\n")
   expect run_command("run job --today 2026-11-13") == CommandResult {
     exit_code: 1,
     stderr: "submittals: reviews/late.XLSX: it's a workbook, "
       + "so save it as CSV UTF-8, named reviews/late.csv\n",
   }
+}
 
-  // Once it's saved as CSV, revision B goes out.
+// Once it's saved as CSV, revision B goes out.
+fn save_it_as_csv() {
   write_file(
     "job/reviews/late.csv",
     """

@@ -1,16 +1,19 @@
 // The owner's example of corrections, withdrawals, old numbers and spreadsheets' errors: eight
 // commands on one project, with all that they print.
 import server/scenarios { CommandResult, run_command, write_file }
+import ./harness { change_file, with_empty_machine }
 
-pub fn compare_commands() {
-  hold_a_revision_that_is_an_error()
-  send_after_a_withdrawal()
-  show_the_withdrawn_revision()
-  take_back_a_go_ahead()
-  try_to_change_it_back()
-  list_a_file_under_its_old_number()
-  list_a_title_that_is_an_error()
-  mend_the_list()
+test "the program agrees with the owner's example of corrections" with scenarios {
+  with_empty_machine(() => {
+    hold_a_revision_that_is_an_error()
+    send_after_a_withdrawal()
+    show_the_withdrawn_revision()
+    take_back_a_go_ahead()
+    try_to_change_it_back()
+    list_a_file_under_its_old_number()
+    list_a_title_that_is_an_error()
+    mend_the_list()
+  })
 }
 
 fn hold_a_revision_that_is_an_error() {
@@ -79,14 +82,7 @@ fn hold_a_revision_that_is_an_error() {
 }
 
 fn send_after_a_withdrawal() {
-  write_file(
-    "five/dispatches.csv",
-    """
-      transmittal,sent
-      T-0001,2026-11-10
-
-      """,
-  )
+  write_file("five/dispatches.csv", "transmittal,sent\nT-0001,2026-11-10\n")
   write_file(
     "five/reviews/1.csv",
     """
@@ -165,27 +161,8 @@ fn show_the_withdrawn_revision() {
 }
 
 fn take_back_a_go_ahead() {
-  write_file(
-    "five/reviews/1.csv",
-    """
-      document,revision,returned,verdict,comment_no,comment
-      WPS-200,A,2026-11-09,withdrawn,,
-      GA-100,A,2026-11-12,rejected,,
-      MDS-110,A,2026-11-12,rejected,,
-
-      """,
-  )
-  write_file(
-    "five/documents.csv",
-    """
-      document,title,revision,file
-      GA-100,General arrangement,B,ga.txt
-      WPS-200,Welding procedure,B,wps.txt
-      MDS-111,Material data sheet,B,mds.txt
-      FAT-300,#B2 test procedure,#N/A,fat.txt
-
-      """,
-  )
+  change_file("five/reviews/1.csv", "conditional", "rejected")
+  change_file("five/documents.csv", "MDS-110,Material data sheet,,\n", "")
   expect run_command("run five --today 2026-11-16 --reread GA-100") == CommandResult {
     stdout: """
       Nothing is ready for a new bundle. The latest is issued/T-0002.
@@ -219,15 +196,10 @@ fn take_back_a_go_ahead() {
 }
 
 fn try_to_change_it_back() {
-  write_file(
+  change_file(
     "five/reviews/1.csv",
-    """
-      document,revision,returned,verdict,comment_no,comment
-      WPS-200,A,2026-11-09,withdrawn,,
-      GA-100,A,2026-11-12,conditional,,
-      MDS-110,A,2026-11-12,rejected,,
-
-      """,
+    "GA-100,A,2026-11-12,rejected",
+    "GA-100,A,2026-11-12,conditional",
   )
   expect run_command("run five --today 2026-11-16 --reread GA-100") == CommandResult {
     exit_code: 1,
@@ -236,16 +208,7 @@ fn try_to_change_it_back() {
 }
 
 fn list_a_file_under_its_old_number() {
-  write_file(
-    "five/reviews/1.csv",
-    """
-      document,revision,returned,verdict,comment_no,comment
-      WPS-200,A,2026-11-09,withdrawn,,
-      GA-100,A,2026-11-12,rejected,,
-      MDS-110,A,2026-11-12,rejected,,
-
-      """,
-  )
+  change_file("five/reviews/1.csv", "conditional", "rejected")
   write_file(
     "five/reviews/2.csv",
     """
@@ -254,17 +217,7 @@ fn list_a_file_under_its_old_number() {
 
       """,
   )
-  write_file(
-    "five/documents.csv",
-    """
-      document,title,revision,file
-      GA-100,General arrangement,B,ga.txt
-      WPS-200,Welding procedure,B,wps.txt
-      MDS-110,Material data sheet,B,mds.txt
-      FAT-300,#B2 test procedure,#N/A,fat.txt
-
-      """,
-  )
+  change_file("five/documents.csv", "MDS-111", "MDS-110")
   expect run_command("run five --today 2026-11-18") == CommandResult {
     exit_code: 1,
     stderr: "submittals: documents.csv: the file of MDS-110 was sent as MDS-111, so list it as MDS-111\n",
@@ -272,17 +225,8 @@ fn list_a_file_under_its_old_number() {
 }
 
 fn list_a_title_that_is_an_error() {
-  write_file(
-    "five/documents.csv",
-    """
-      document,title,revision,file
-      GA-100,General arrangement,B,ga.txt
-      WPS-200,Welding procedure,B,wps.txt
-      MDS-111,Material data sheet,B,mds.txt
-      FAT-300,#REF!,A,fat.txt
-
-      """,
-  )
+  change_file("five/documents.csv", "MDS-110", "MDS-111")
+  change_file("five/documents.csv", "#B2 test procedure,#N/A", "#REF!,A")
   expect run_command("run five --today 2026-11-18") == CommandResult {
     exit_code: 1,
     stderr: "submittals: documents.csv, row 5: title is blank, since #REF! is a spreadsheet's error\n"
@@ -291,17 +235,7 @@ fn list_a_title_that_is_an_error() {
 }
 
 fn mend_the_list() {
-  write_file(
-    "five/documents.csv",
-    """
-      document,title,revision,file
-      GA-100,General arrangement,B,ga.txt
-      WPS-200,Welding procedure,B,wps.txt
-      MDS-111,Material data sheet,B,mds.txt
-      FAT-300,#B2 test procedure,A,fat.txt
-
-      """,
-  )
+  change_file("five/documents.csv", "#REF!", "#B2 test procedure")
   expect run_command("run five --today 2026-11-18") == CommandResult {
     stdout: """
       Issued T-0003. Send the folder issued/T-0003 to the customer.

@@ -1,15 +1,18 @@
 // The owner's example of dispatch dates: eight commands on one project, with all that they print.
 import server/scenarios { CommandResult, run_command, write_file }
+import ./harness { change_file, with_empty_machine }
 
-pub fn compare_commands() {
-  issue_on_friday()
-  send_on_tuesday()
-  review_and_resubmit()
-  date_both_bundles()
-  correct_one_and_remove_one()
-  date_an_unissued_bundle()
-  date_before_the_run()
-  give_two_dates()
+test "the program agrees with the owner's example of dispatch dates" with scenarios {
+  with_empty_machine(() => {
+    issue_on_friday()
+    send_on_tuesday()
+    review_and_resubmit()
+    date_both_bundles()
+    correct_one_and_remove_one()
+    date_an_unissued_bundle()
+    date_before_the_run()
+    give_two_dates()
+  })
 }
 
 fn issue_on_friday() {
@@ -102,16 +105,7 @@ fn send_on_tuesday() {
 }
 
 fn review_and_resubmit() {
-  write_file(
-    "late/documents.csv",
-    """
-      document,title,revision,file,review_days
-      GA-100,General arrangement,B,ga.txt,
-      MDS-110,Material data sheet,A,mds.txt,
-      WPS-200,Welding procedure,A,wps.txt,10
-
-      """,
-  )
+  change_file("late/documents.csv", "arrangement,A", "arrangement,B")
   write_file("late/ga.txt", "GA rev B\n")
   write_file(
     "late/reviews/1.csv",
@@ -216,7 +210,7 @@ fn correct_one_and_remove_one() {
 }
 
 fn date_an_unissued_bundle() {
-  write_file("late/dispatches.csv", "transmittal,sent\nT-0003,2026-12-04\n")
+  change_file("late/dispatches.csv", "T-0002", "T-0003")
   expect run_command("run late --today 2026-12-04") == CommandResult {
     exit_code: 1,
     stderr: "submittals: dispatches.csv, row 2: transmittal T-0003 hasn't been issued\n",
@@ -224,7 +218,7 @@ fn date_an_unissued_bundle() {
 }
 
 fn date_before_the_run() {
-  write_file("late/dispatches.csv", "transmittal,sent\nT-0002,2026-11-26\n")
+  change_file("late/dispatches.csv", "T-0003,2026-12-04", "T-0002,2026-11-26")
   expect run_command("report late --today 2026-12-04") == CommandResult {
     exit_code: 1,
     stderr: "submittals: dispatches.csv, row 2: T-0002 can't have gone out on 2026-11-26, "
@@ -233,7 +227,7 @@ fn date_before_the_run() {
 }
 
 fn give_two_dates() {
-  write_file("late/dispatches.csv", "transmittal,sent\nT-0002,2026-11-30\n2,2026-12-01\n")
+  change_file("late/dispatches.csv", "2026-11-26\n", "2026-11-30\n2,2026-12-01\n")
   expect run_command("report late --today 2026-12-04") == CommandResult {
     exit_code: 1,
     stderr: "submittals: dispatches.csv, row 3: an earlier row gives T-0002 the date 2026-11-30\n",
