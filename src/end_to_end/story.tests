@@ -3,8 +3,9 @@ import codec
 import random { Rng }
 import sha256
 import server/scenarios { read_file, remove_file, run_command, write_file }
+import /src/samples { cells_of, day }
+import ./harness { with_project }
 import ./model { Decision, Drawing, Label, Outcome, Paper, lines_of }
-import ./samples { cells_of, day }
 
 // The ordinary events are the likeliest, so that each drawing gets through several revisions.
 table Event        | weight: Int {
@@ -525,7 +526,7 @@ fn compare_history(drawing: Drawing) {
 }
 
 // Plays a story that's long enough for each drawing to go back and forth several times.
-pub fn compare_story(seed: u32) {
+fn compare_story(seed: u32) {
   var story = Story {
     drawings: [Drawing { name: "X", review_days: 3 }, Drawing { name: "Y", review_days: 5 }],
     rng: random.new(seed),
@@ -540,4 +541,9 @@ pub fn compare_story(seed: u32) {
   }
 
   story.compare("run")
+}
+
+test "the program agrees with a day-by-day model" (seed: u32) with scenarios {
+  set_time_limit(300s)
+  with_project(() => compare_story(seed))
 }
