@@ -57,6 +57,56 @@ test "a document whose number has lost its leading zeros isn't taken for a new o
   expect documents_in("100,Stem,A,b,", book) == "100|A|b|14"
 }
 
+test "a number that looks like another isn't a new document" {
+  var book = Ledger.new()
+  _ = book.issue(contract, [listed_at("A", "GA 1-2")], day(1))
+  number = each_lookalike("GA 1-2")
+  expect documents_in("\"{number}\",Valve,B,b,", book)
+    == "x.csv, row 2: {number} was sent as GA 1-2, so list it as GA 1-2"
+  expect documents_in("GA 1-2,Valve,A,a,\n\"{number}\",Valve,B,b,", book)
+    == "x.csv, row 3: {number} is listed twice"
+}
+
+test "a revision that looks like one that was sent isn't a new one" {
+  expect documents_in("GA-1,Valve,\"{each_lookalike("A 1-2")}\",a,", ledger_after_sending("A 1-2"))
+    == "GA-1|A 1-2|a|14"
+}
+
+// Expects the word to count as blank in each cell that's printed on cover sheets.
+fn expect_blank(word: Str) {
+  cell = "\"{word.replace("\"", "\"\"")}\""
+  expect documents_in("GA-1,Valve,{cell},a,") == "GA-1||a|14"
+  expect documents_in("{cell},Valve,A,a,").starts_with("x.csv, row 2: document is blank, since ")
+  expect documents_in("GA-1,{cell},A,a,").starts_with("x.csv, row 2: title is blank, since ")
+
+  for at, column in ["project", "supplier", "customer"] {
+    var problems = List<Text>(), cells: List<Text> = ["Havørn", "Fjord Ventil", "Nordhav"]
+    cells[at] = cell
+    source = sheet_of("project,supplier,customer\n{cells.join(",")}")
+    expect read_contract(source, edit problems) is none
+    expect problems is [problem] and problem.starts_with("x.csv, row 2: {column} is blank, since ")
+  }
+}
+
+test "a spreadsheet's error is blank in each cell of a cover sheet, in any language" (rest: Text) {
+  expect_blank("#{each("N", "i", "Ø", "ß", "Н", "名")}{unicode.words(rest).join("")}")
+}
+
+test "nothing unseen gets a spreadsheet's error onto a cover sheet" {
+  mark = each(samples.unseen)
+  expect_blank("{mark} #{mark}{each("N/A", "I/T", "REF!", "DIV/0!", "NAVN?")}\u{a0}{mark}")
+}
+
+test "a name may resemble a spreadsheet's error" {
+  name = each("N/A", "#3", "#B2 TEST", "A#B", "#")
+  expect documents_in("{name},{name},{name},a,") == "{name}|{name}|a|14"
+}
+
+test "a row of nothing but spreadsheets' errors isn't passed over" {
+  expect documents_in("#N/A,#N/A,#N/A,,")
+    == "x.csv, row 2: document is blank, since #N/A is a spreadsheet's error"
+}
+
 // Returns the problems, or else the answers.
 fn answers_in(rows: Str) -> List<Text> {
   var problems = List<Text>(), book = ledger_after_sending("A"), documents = Map<Text, Document>()
@@ -101,48 +151,27 @@ test "an answer may resemble a spreadsheet's error" {
   expect answers_in("GA-1,A,1,\"{answer}\"") == [answer]
 }
 
-// Expects the word to count as blank in each cell that's printed on cover sheets.
-fn expect_blank(word: Str) {
-  cell = "\"{word.replace("\"", "\"\"")}\""
-  expect documents_in("GA-1,Valve,{cell},a,") == "GA-1||a|14"
-  expect documents_in("{cell},Valve,A,a,").starts_with("x.csv, row 2: document is blank, since ")
-  expect documents_in("GA-1,{cell},A,a,").starts_with("x.csv, row 2: title is blank, since ")
-
-  for at, column in ["project", "supplier", "customer"] {
-    var problems = List<Text>(), cells: List<Text> = ["Havørn", "Fjord Ventil", "Nordhav"]
-    cells[at] = cell
-    source = sheet_of("project,supplier,customer\n{cells.join(",")}")
-    expect read_contract(source, edit problems) is none
-    expect problems is [problem] and problem.starts_with("x.csv, row 2: {column} is blank, since ")
-  }
-}
-
-test "a spreadsheet's error is blank in each cell of a cover sheet, in any language" (rest: Text) {
-  expect_blank("#{each("N", "i", "Ø", "ß", "Н", "名")}{unicode.words(rest).join("")}")
-}
-
-test "nothing unseen gets a spreadsheet's error onto a cover sheet" {
-  mark = each(samples.unseen)
-  expect_blank("{mark} #{mark}{each("N/A", "I/T", "REF!", "DIV/0!", "NAVN?")}\u{a0}{mark}")
-}
-
-test "a name may resemble a spreadsheet's error" {
-  name = each("N/A", "#3", "#B2 TEST", "A#B", "#")
-  expect documents_in("{name},{name},{name},a,") == "{name}|{name}|a|14"
-}
-
-test "a row of nothing but spreadsheets' errors isn't passed over" {
-  expect documents_in("#N/A,#N/A,#N/A,,")
-    == "x.csv, row 2: document is blank, since #N/A is a spreadsheet's error"
-}
-
-// Returns the problems, or else the steps.
-fn steps_in(rows: Str) -> List<Text> {
+// Returns the problems, or else a description of each step.
+fn describe_steps(text: Str, describe: fn(Step) -> Text) -> List<Text> {
   var problems = List<Text>()
-  documents = Map.of(["A", "B"], number => ("{number}", listed_at("", number)))
-  steps = read_steps(sheet_of("step,start,document\n{rows}"), documents, edit problems)
-  if not problems.is_empty() { return problems }
-  steps.map(step => "{step.name} {step.start} {step.needs.join("+")}")
+  documents = samples.by_number([listed_at("", "A"), listed_at("", "B")])
+  steps = read_steps(sheet_of(text), documents, edit problems)
+  if problems.is_empty() { steps.map(describe) } else { problems }
+}
+
+fn steps_in(rows: Str) -> List<Text> {
+  describe_steps(
+    "step,start,document\n{rows}",
+    step => "{step.name} {step.start} {step.needs.join("+")}",
+  )
+}
+
+// Describes each step by the documents on which it accepts a go-ahead.
+fn accepted_in(rows: Str) -> List<Text> {
+  describe_steps(
+    "step,start,document,go_ahead\n{rows}",
+    step => step.accepts_go_ahead.keys().join("+"),
+  )
 }
 
 test "a step gathers its rows, which have to agree" {
@@ -159,30 +188,6 @@ test "names that look the same are one step, and others aren't" {
   name = each_lookalike("Weld 1-2")
   expect steps_in("Weld 1-2,1.4.2021,A\n\"{name}\",1.4.2021,B\nWeld 12,1.4.2021,B")
     == ["Weld 1-2 2021-04-01 A+B", "Weld 12 2021-04-01 B"]
-}
-
-test "a number that looks like another isn't a new document" {
-  var book = Ledger.new()
-  _ = book.issue(contract, [listed_at("A", "GA 1-2")], day(1))
-  number = each_lookalike("GA 1-2")
-  expect documents_in("\"{number}\",Valve,B,b,", book)
-    == "x.csv, row 2: {number} was sent as GA 1-2, so list it as GA 1-2"
-  expect documents_in("GA 1-2,Valve,A,a,\n\"{number}\",Valve,B,b,", book)
-    == "x.csv, row 3: {number} is listed twice"
-}
-
-test "a revision that looks like one that was sent isn't a new one" {
-  expect documents_in("GA-1,Valve,\"{each_lookalike("A 1-2")}\",a,", ledger_after_sending("A 1-2"))
-    == "GA-1|A 1-2|a|14"
-}
-
-// Returns the problems, or else the documents on which each step accepts a go-ahead.
-fn accepted_in(rows: Str) -> List<Text> {
-  var problems = List<Text>()
-  documents = Map.of(["A", "B"], number => ("{number}", listed_at("", number)))
-  steps = read_steps(sheet_of("step,start,document,go_ahead\n{rows}"), documents, edit problems)
-  if not problems.is_empty() { return problems }
-  steps.map(step => step.accepts_go_ahead.keys().join("+"))
 }
 
 test "a row accepts a go-ahead for its own step and document" {

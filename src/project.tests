@@ -1,16 +1,9 @@
-import ./samples { comment_on, contract, day, ledger_after_sending, listed_at, review_of }
+import ./samples { comment_on, day, listed_at, project_on, review_of }
 
 // GA-1 revision A went out on day 2, and the others haven't been written. Reviews take 14 days.
-fn project_on(today: Int, take steps: List<Step>) -> Project {
+fn plan_on(today: Int, take steps: List<Step>) -> Project {
   documents = [listed_at("", "MAN-1"), listed_at("", "WP-1"), listed_at("A")]
-  Project {
-    today: day(today),
-    contract,
-    documents: Map.of(documents, listed => (copy listed.number, copy listed)),
-    steps,
-    book: ledger_after_sending("A"),
-    answered_off_list: Set(),
-  }
+  Project { ..project_on(today, documents), steps }
 }
 
 fn step_on(start: Int, take needs: List<Text>) -> Step {
@@ -24,7 +17,7 @@ fn Project.order(self) -> Text {
 }
 
 test "a step waits for its last document, and a new revision blocks it again" {
-  var state = project_on(9, [])
+  var state = plan_on(9, [])
   expect state.state_of(step_on(20, ["GA-1", "WP-1"])) == :blocked(["GA-1", "WP-1"])
 
   state.book.record_review("GA-1", "A", review_of(:approved, 5))
@@ -37,14 +30,14 @@ test "a step waits for its last document, and a new revision blocks it again" {
 }
 
 test "a document that hasn't been sent can be more urgent than one that's needed sooner" {
-  state = project_on(9, [step_on(40, ["WP-1"]), step_on(20, ["GA-1"]), step_on(22, ["WP-1"])])
+  state = plan_on(9, [step_on(40, ["WP-1"]), step_on(20, ["GA-1"]), step_on(22, ["WP-1"])])
   expect state.order() == "WP-1:-1 GA-1:4 MAN-1:"
 }
 
 test "an overdue review needs a whole period, and so does a revision that waits for it" {
-  expect project_on(16, [step_on(40, ["GA-1"])]).order() == "GA-1:24 MAN-1: WP-1:"
+  expect plan_on(16, [step_on(40, ["GA-1"])]).order() == "GA-1:24 MAN-1: WP-1:"
 
-  var state = project_on(30, [step_on(40, ["GA-1"])])
+  var state = plan_on(30, [step_on(40, ["GA-1"])])
   expect state.order() == "GA-1:-4 MAN-1: WP-1:"
 
   state.documents["GA-1"] = listed_at("B")
@@ -53,7 +46,7 @@ test "an overdue review needs a whole period, and so does a revision that waits 
 
 // GA-1 is needed on day 40, and its cover sheet gave 14 days.
 fn slack_on(today: Int, revision: Str, review_days: u16) -> Int? {
-  var state = project_on(today, [step_on(40, ["GA-1"])])
+  var state = plan_on(today, [step_on(40, ["GA-1"])])
   state.documents["GA-1"] = Document { ..listed_at(revision), review_days }
   state.chase_list()[0].slack
 }
@@ -68,11 +61,11 @@ test "a review under way has the longer period, and a revision that waits has th
 }
 
 test "a tie goes to the longer wait, and then to the document that blocks more steps" {
-  expect project_on(20, [step_on(40, ["GA-1", "WP-1"]), step_on(50, ["WP-1"])]).order()
+  expect plan_on(20, [step_on(40, ["GA-1", "WP-1"]), step_on(50, ["WP-1"])]).order()
     == "GA-1:6 WP-1:6 MAN-1:"
-  expect project_on(9, [step_on(30, ["MAN-1", "WP-1"]), step_on(40, ["WP-1"])]).order()
+  expect plan_on(9, [step_on(30, ["MAN-1", "WP-1"]), step_on(40, ["WP-1"])]).order()
     == "WP-1:7 MAN-1:7 GA-1:"
-  expect project_on(9, []).order() == "GA-1: MAN-1: WP-1:"
+  expect plan_on(9, []).order() == "GA-1: MAN-1: WP-1:"
 }
 
 fn accepting_step(start: Int, needs: List<Text>) -> Step {
@@ -80,7 +73,7 @@ fn accepting_step(start: Int, needs: List<Text>) -> Step {
 }
 
 test "a go-ahead lets a step start only if it's in force and the step accepts it" {
-  var state = project_on(9, [])
+  var state = plan_on(9, [])
   state.book.record_review("GA-1", "A", review_of(:conditional, 5))
   expect state.state_of(accepting_step(20, ["GA-1"])) == :conditional
   expect state.state_of(accepting_step(20, ["GA-1", "WP-1"])) == :blocked(["WP-1"])
@@ -91,7 +84,7 @@ test "a go-ahead lets a step start only if it's in force and the step accepts it
 }
 
 test "a document with a go-ahead is chased for just the steps that it blocks" {
-  var state = project_on(9, [accepting_step(20, ["GA-1"]), step_on(30, ["WP-1"])])
+  var state = plan_on(9, [accepting_step(20, ["GA-1"]), step_on(30, ["WP-1"])])
   state.book.record_review("GA-1", "A", review_of(:conditional, 5))
   expect state.order() == "WP-1:7 GA-1: MAN-1:"
 
@@ -103,7 +96,7 @@ test "a document with a go-ahead is chased for just the steps that it blocks" {
 }
 
 test "slack and waiting count from the day that the bundle went out" {
-  var state = project_on(9, [step_on(40, ["GA-1"])])
+  var state = plan_on(9, [step_on(40, ["GA-1"])])
   expect state.chase_list()[0].slack == 24 and state.chase_list()[0].waited == 7
 
   state.dispatches[1] = day(6)

@@ -1,17 +1,5 @@
 import ./project { Step }
-import ./samples { comment_on, contract, day, ledger_after_sending, listed_at, review_of }
-
-// GA-1 revision A went out on day 2.
-fn project_on(today: Int, documents: [Document]) -> Project {
-  Project {
-    today: day(today),
-    contract,
-    documents: Map.of(documents, listed => (copy listed.number, copy listed)),
-    steps: [],
-    book: ledger_after_sending("A"),
-    answered_off_list: Set(),
-  }
-}
+import ./samples { comment_on, contract, day, listed_at, project_on, review_of }
 
 test "a step names its blockers side by side" {
   numbers: List<Text> = ["1", "2", "GA-1", "3", "4", "5"]

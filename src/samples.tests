@@ -4,6 +4,7 @@ import time { Date }
 import ./document { Document }
 import ./history { Comment, CommentId, History, Review, Round, Verdict }
 import ./ledger { Ledger }
+import ./project { Project }
 import ./sheet { Sheet }
 import ./transmittal { Contract }
 
@@ -57,6 +58,22 @@ pub fn ledger_after_sending(revision: Str) -> Ledger {
   var book = Ledger.new()
   _ = book.issue(contract, [listed_at(revision)], day(2))
   book
+}
+
+pub fn by_number(documents: [Document]) -> Map<Text, Document> {
+  Map.of(documents, listed => (copy listed.number, copy listed))
+}
+
+// GA-1 revision A went out on day 2, whether or not it's among the documents.
+pub fn project_on(today: Int, documents: [Document]) -> Project {
+  Project {
+    today: day(today),
+    contract,
+    documents: by_number(documents),
+    steps: [],
+    book: ledger_after_sending("A"),
+    answered_off_list: Set(),
+  }
 }
 
 pub fn sheet_of(text: Str) -> Sheet { Sheet { name: "x.csv", bytes: text.bytes } }
