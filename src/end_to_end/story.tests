@@ -258,76 +258,106 @@ fn steps_for(drawings: [Drawing]) -> List<Step> {
 fn Story.compare(edit self, verb: Str, reread: Int? = none) {
   flag: Text = reread.map(at => " --reread {@drawings[at].name}") else ""
   command = "{verb} p --today {day(@drawings[0].today())}{flag}"
-  ledger = read_file("p/ledger.json")
   @write_folder()
 
-  var informed = copy @drawings
+  expected = @predict(reread)
+  if expected.mistakes.is_empty() { return @compare_success(command, verb, expected.drawings) }
+
+  @compare_refusal(command, expected.mistakes)
+  @mend(expected)
+  @compare(verb, reread)
+}
+
+// What the model makes of the sheets.
+data Prediction {
+  drawings: List<Drawing>,  // As they are once the sheets have been read.
+  mistakes: List<Text>,     // The path of the sheet that each one is in.
+  misdated: List<Int>,      // The bundles whose dates are among the mistakes.
+}
+
+fn Story.predict(self, reread: Int?) -> Prediction {
+  var drawings = copy @drawings
   if reread is some(at) {
-    informed[at].forget_latest_review()
-    informed[at].take_back_go_aheads()
+    drawings[at].forget_latest_review()
+    drawings[at].take_back_go_aheads()
   }
 
-  var wrong = List<Text>()
-  for edit drawing in informed {
-    wrong.append(drawing.read_papers())
+  var mistakes = List<Text>()
+  for edit drawing in drawings {
+    mistakes.append(drawing.read_papers())
     for label, _ in drawing.answers {
-      if not drawing.comments.has(label) { wrong.push("answers.csv") }
+      if not drawing.comments.has(label) { mistakes.push("answers.csv") }
     }
   }
 
   misdated = @dispatches.keys().filter(
     bundle => bundle > @covers.size
-      or informed.any(each => each.rules_out(bundle, @dispatches[bundle]))
+      or drawings.any(each => each.rules_out(bundle, @dispatches[bundle]))
   )
-  for _ in misdated { wrong.push("dispatches.csv") }
+  for _ in misdated { mistakes.push("dispatches.csv") }
 
-  if not wrong.is_empty() {
-    refused = run_command(command)
-    expect refused.exit_code == 1 and refused.stdout == ""
-    expect refused.stderr.lines().map(line => "{line.cut(',').0}").sorted()
-      == wrong.map(path => "submittals: {path}").sorted()
-    expect read_file("p/ledger.json") == ledger
-    @compare_bundle([])
+  Prediction { drawings, mistakes, misdated }
+}
 
-    for at, edit drawing in @drawings {
-      for path in wrong {
-        if drawing.papers.has(path) { discard(edit drawing, path) }
-      }
-
-      drawing.answers.retain((label, _) => informed[at].comments.has(label))
+// Removes each sheet, answer and date that's a mistake.
+fn Story.mend(edit self, found: Prediction) {
+  for at, edit drawing in @drawings {
+    for path in found.mistakes {
+      if drawing.papers.has(path) { discard(edit drawing, path) }
     }
 
-    @dispatches.retain((bundle, _) => not misdated.has(bundle))
-    return @compare(verb, reread)
+    drawing.answers.retain((label, _) => found.drawings[at].comments.has(label))
   }
 
-  var dropped = ""
-  for at, drawing in @drawings {
-    for label, text in drawing.comments {
-      if informed[at].comments.get(label) is some(kept) and lines_of(kept) == lines_of(text) {
-        continue
-      }
+  @dispatches.retain((bundle, _) => not found.misdated.has(bundle))
+}
 
-      subject = "comment {label.number} on {drawing.name} revision {label.revision}"
-      dropped.add("submittals: warning: --reread drops {subject}: {in_one_line(text)}\n")
-    }
-  }
+fn Story.compare_refusal(edit self, command: Str, mistakes: [Text]) {
+  ledger = read_file("p/ledger.json")
+  refused = run_command(command)
+  expect refused.exit_code == 1 and refused.stdout == ""
+  expect refused.stderr.lines().map(line => "{line.cut(',').0}").sorted()
+    == mistakes.map(path => "submittals: {path}").sorted()
+  expect read_file("p/ledger.json") == ledger
+  @compare_bundle([])
+}
 
+// `informed` has the drawings as they are once the sheets have been read. Only a run keeps them.
+fn Story.compare_success(edit self, command: Str, verb: Str, informed: List<Drawing>) {
+  ledger = read_file("p/ledger.json")
+  warnings = warnings_of_dropped_comments(@drawings, informed)
   ran = run_command(command)
-  expect ran.exit_code == 0 and ran.stderr == dropped
-  var sent = List<Drawing>()
+  expect ran.exit_code == 0 and ran.stderr == warnings
+
+  var reported = copy informed, sent = List<Drawing>()
   if verb == "run" {
-    for edit drawing in informed {
-      if dropped.is_empty() and drawing.send(@covers.size + 1) { sent.push(copy drawing) }
+    for edit drawing in reported {
+      if warnings.is_empty() and drawing.send(@covers.size + 1) { sent.push(copy drawing) }
     }
 
-    @drawings = copy informed
+    @drawings = copy reported
   } else {
     expect read_file("p/ledger.json") == ledger
   }
 
   @compare_bundle(sent)
-  compare_report(ran.stdout, informed.map(each => each.as_dispatched(@dispatches)))
+  compare_report(ran.stdout, reported.map(each => each.as_dispatched(@dispatches)))
+}
+
+fn warnings_of_dropped_comments(before: [Drawing], after: [Drawing]) -> Text {
+  var warnings = ""
+  for at, drawing in before {
+    for label, text in drawing.comments {
+      if after[at].comments.get(label) is some(kept) and lines_of(kept) == lines_of(text) {
+        continue
+      }
+
+      subject = "comment {label.number} on {drawing.name} revision {label.revision}"
+      warnings.add("submittals: warning: --reread drops {subject}: {in_one_line(text)}\n")
+    }
+  }
+
+  warnings
 }
 
 // The next bundle has to hold just these drawings, or not exist if there are none.
