@@ -2,11 +2,11 @@
 import io
 import time { Date }
 import ./archive
+import ./cell_text
 import ./ledger { Ledger }
 import ./project { Project }
 import ./report
 import ./scan { Refused }
-import ./sheet
 import ./transmittal
 
 // `reread` has the documents whose latest review is to be taken from the sheets alone, and whose
@@ -17,7 +17,7 @@ pub fn run(folder: Path, request: Request, edit warnings: List<Text>) -> Text {
   // Nothing is forgotten, except the latest review and the go-aheads of a document that's reread.
   claim before archive.save(_, now) {
     last archive.load returned was
-      and ledger.remembers_all_but(was, now, request.reread.map(name => sheet.to_code(name)))
+      and ledger.remembers_all_but(was, now, request.reread.map(name => cell_text.to_code(name)))
   }
 
   // The ledger gains a cover sheet only once its bundle has been staged with that same sheet.
@@ -84,7 +84,7 @@ pub fn show_status(folder: Path, request: Request, edit warnings: List<Text>) ->
 
 pub fn show_history(folder: Path, name: Str, request: Request, edit warnings: List<Text>) -> Text {
   state = inspect(folder, request, edit warnings)
-  number = sheet.to_code(name)
+  number = cell_text.to_code(name)
   if not state.book.histories.has(number) { fail never_sent(name) }
   report.document_history(number, state.dated_history(number), state.today)
 }
@@ -119,18 +119,26 @@ fn read_project(
   }
 
   claim if succeeds {
-    ledger.remembers_all_but(saved, result.book, request.reread.map(name => sheet.to_code(name)))
+    ledger.remembers_all_but(
+      saved,
+      result.book,
+      request.reread.map(name => cell_text.to_code(name)),
+    )
   }
 
   var book = saved
   for number in request.reread {
     // Without this, the claim above takes a long search.
-    invariant ledger.remembers_all_but(saved, book, request.reread.map(name => sheet.to_code(name)))
+    invariant ledger.remembers_all_but(
+      saved,
+      book,
+      request.reread.map(name => cell_text.to_code(name)),
+    )
 
-    if not book.forget_latest_review(sheet.to_code(number)) { fail never_sent(number) }
+    if not book.forget_latest_review(cell_text.to_code(number)) { fail never_sent(number) }
   }
 
-  reread = request.reread.map(name => sheet.to_code(name))
+  reread = request.reread.map(name => cell_text.to_code(name))
   state = scan.read_project(folder, book, request.today, reread, edit warnings)
   for (number, comment) in ledger.dropped_comments(saved, state.book) {
     subject = "comment {comment.id.number} on {number} revision {comment.id.revision}"

@@ -1,20 +1,11 @@
 // A document on the list, and where it stands: approved, with the customer, or with the supplier.
-import unicode
+import ./cell_text { is_spreadsheet_error }
 import ./history { Comment, CommentId, History, Reply }
-import ./looks { is_visible }
 
 pub type Answer = Text where not it.is_empty() and not is_spreadsheet_error(it)
 
 // A cell of documents.csv or project.csv that's printed on cover sheets.
 pub type CoverText = Text where not is_spreadsheet_error(it)
-
-// A single word that begins with # and then a letter, such as #N/A, or #I/T in Norwegian.
-pub fn is_spreadsheet_error(text: Str) -> Bool {
-  rest = unicode.trim_where(text, char => not is_visible(char)).strip_prefix("#") else return false
-  rest.chars.first_where(char => is_visible(char)) is some(first)
-    and unicode.is_letter(first)
-    and not rest.chars.any(char => char.is_space())
-}
 
 // What was found in the file that the list names.
 pub type Content = not_named | missing | empty | present(sha256: Text)

@@ -1,7 +1,7 @@
 // What has passed between the supplier and the customer for one document.
 import json { Json }
 import time { Date }
-import ./looks { as_seen }
+import ./cell_text { plain_code, with_line_feeds }
 
 // A revision is withdrawn if the supplier takes it back before the customer has decided. A
 // conditional verdict means "go ahead, work in the comments, and resubmit", and isn't an approval.
@@ -13,12 +13,9 @@ pub data Review { returned: Date, verdict: Verdict }
 pub data CommentId { revision: Text, number: Text }
 pub data Comment { id: CommentId, text: Text }
 
-// Saving a sheet again can change the kind of its line breaks.
 fn Comment.is_same_as(self, other: Comment) -> Bool {
   @id == other.id and with_line_feeds(@text) == with_line_feeds(other.text)
 }
-
-fn with_line_feeds(text: Str) -> Text { text.replace("\r\n", "\n").replace("\r", "\n") }
 
 // This is looser than document.Answer, since an older ledger may have a spreadsheet's error here.
 pub type IssuedAnswer = Text where not it.is_empty()
@@ -105,14 +102,6 @@ pub fn History.spelling_of(self, revision: Str) -> Text {
   if @has_sent(revision) { return revision }
   plain = plain_code(revision)
   @rounds.first_where(round => plain_code(round.revision) == plain)?.revision else revision
-}
-
-// What's left of a revision or a document's number, however it was typed, pasted or saved.
-pub fn plain_code(code: Str) -> Text { without_leading_zeros(as_seen(code)) }
-
-pub fn without_leading_zeros(code: Str) -> Text {
-  if code.is_empty() or not code.bytes.all(byte => byte.is_digit()) { return code }
-  code[min(code.skip(0, "0"), code.size - 1)..]
 }
 
 // One of the replies is to this very comment, and not to another revision's with the same number.

@@ -76,5 +76,3 @@ test "leading zeros don't make a new revision, however many digits it has" {
     expect past.spelling_of(other) == other
   }
 }
-
-expect without_leading_zeros("0A") == "0A" and without_leading_zeros("000") == "0"

@@ -1,6 +1,7 @@
 // All that's remembered from one run to the next.
 import json { Json }
 import time { Date }
+import ./cell_text
 import ./document { Document }
 import ./history { Comment, History, Review, Round }
 import ./transmittal { Contract, Item, Transmittal }
@@ -227,7 +228,7 @@ pub fn Ledger.issue(
   // Nor does a spreadsheet's error go out as an answer. CoverText rules it out in the other cells.
   claim if result is some(issued) {
     every item in issued.items {
-      item.replies.all(reply => not document.is_spreadsheet_error(reply.answer))
+      item.replies.all(reply => not cell_text.is_spreadsheet_error(reply.answer))
     }
   }
 

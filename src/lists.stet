@@ -1,12 +1,11 @@
 // Reads the sheets that the supplier keeps. What these functions return is complete only if they
 // add nothing to `problems`.
-import unicode
+import ./cell_text { as_seen, plain_code, step_key, to_code }
 import ./document { Answer, CoverText, Document }
-import ./history { CommentId, plain_code }
+import ./history { CommentId }
 import ./ledger { Ledger }
-import ./looks { as_seen }
 import ./project { Step }
-import ./reviews
+import ./references { comment_id_in, revision_in }
 import ./sheet { Invalid, Row, Sheet, each_row }
 import ./transmittal { Contract }
 
@@ -63,13 +62,13 @@ pub fn read_documents(
 // The documents that have been sent and aren't on the list. A spreadsheet turns 0100 into 100, and
 // if that passed for a new document, it would go out again without the answers to its comments.
 fn unlisted_by_plain_number(rows: [Row], book: Ledger) -> Map<Text, Text> {
-  listed = Set.of(rows.map(row => sheet.to_code(row.text("document"))))
+  listed = Set.of(rows.map(row => to_code(row.text("document"))))
   unlisted = book.histories.keys().filter(number => not listed.has(number))
   Map.of(unlisted, number => (plain_code(number), copy number))
 }
 
 fn document_in(row: Row, book: Ledger) -> Document {
-  revision: Text = if row.has("revision") { reviews.revision_in(row, book) } else { "" }
+  revision: Text = if row.has("revision") { revision_in(row, book) } else { "" }
   Document {
     number: for_cover("document", row.code("document")),
     title: for_cover("title", row.required("title")),
@@ -116,7 +115,7 @@ pub fn read_answers(
   rows = source.rows(["document", "revision", "comment_no", "answer"], edit problems)
   each_row(rows, edit problems, row => {
     number = row.code("document")
-    id = reviews.comment_id_in(row, book)
+    id = comment_id_in(row, book)
     subject = "comment {id.number} on {number} revision {id.revision}"
     if not book.history_of(number).comments.any(comment => comment.id == id) {
       fail Invalid { message: "there's no {subject}" }
@@ -145,7 +144,7 @@ pub fn read_steps(
   rows = source.rows(["step", "start", "document"], edit problems)
   each_row(rows, edit problems, row => {
     name = row.required("step")
-    key = unicode.name_key(as_seen(name))
+    key = step_key(name)
     if not steps.has(key) {
       steps[key] = Step { name, start: row.date("start"), needs: [] }
     }

@@ -1,3 +1,4 @@
+import unicode
 import ./samples {
   comment_on, contract, day, each_lookalike, ledger_after_sending, listed_at, review_of, sheet_of,
 }

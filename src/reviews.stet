@@ -3,6 +3,7 @@ import csv
 import time { Date }
 import ./history { Comment, CommentId, Mismatch, Review, Verdict }
 import ./ledger { Ledger }
+import ./references { comment_id_in, revision_in }
 import ./sheet { Invalid, Row, Sheet, each_row }
 import ./transmittal { Transmittal }
 
@@ -125,17 +126,6 @@ fn record_comment(row: Row, edit book: Ledger) {
   comment = Comment { id: comment_id_in(row, book), text: row.required("comment") }
   book.record_comment(number, comment) catch mismatch {
     fail explain(mismatch, book, number, comment.id.revision)
-  }
-}
-
-pub fn revision_in(row: Row, book: Ledger) -> Text {
-  book.history_of(row.code("document")).spelling_of(row.code("revision"))
-}
-
-pub fn comment_id_in(row: Row, book: Ledger) -> CommentId {
-  CommentId {
-    revision: revision_in(row, book),
-    number: history.without_leading_zeros(row.code("comment_no")),
   }
 }
 

@@ -1,5 +1,5 @@
 import unicode
-import ./document
+import ./cell_text
 import ./lists
 import ./samples { comment_on, contract, day, ledger_after_sending, listed_at, review_of, sheet_of }
 
@@ -139,8 +139,8 @@ fn expect_round_trip(number: Str, revision: Str) {
   var documents = lists.read_documents(sheet_of(list.take_text()), book, edit problems).values()
   for edit listed in documents { listed.content = :present("hash") }
 
-  code = sheet.to_code(unicode.trim(number))
-  if document.is_spreadsheet_error(code) {
+  code = cell_text.to_code(unicode.trim(number))
+  if cell_text.is_spreadsheet_error(code) {
     expect problems == ["x.csv, row 2: document is blank, since {code} is a spreadsheet's error"]
     return
   }

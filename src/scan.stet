@@ -3,6 +3,7 @@ import codec
 import io
 import sha256
 import time { Date }
+import ./cell_text
 import ./dispatches
 import ./document { Content, Document }
 import ./ledger { Ledger }
@@ -151,7 +152,7 @@ fn renumbered(documents: Map<Text, Document>, book: Ledger) -> List<Text> {
     if book.history_of(number).rounds.any(round => round.sha256 == checksum) { return none }
 
     // An earlier version could send a document with a spreadsheet's error for its number.
-    advice: Text = if document.is_spreadsheet_error(sent) {
+    advice: Text = if cell_text.is_spreadsheet_error(sent) {
       "which can't be listed, so revise the file"
     } else {
       "so list it as {sent}"

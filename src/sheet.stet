@@ -2,7 +2,7 @@
 import csv
 import time { Date }
 import unicode
-import ./looks { as_seen }
+import ./cell_text { column_name, is_blank, to_code }
 
 pub data Sheet { name: Text, bytes: List<u8> }
 
@@ -38,7 +38,7 @@ fn Sheet.parse(self, columns: [Str]) -> List<Row> {
     var cells = Map<Text, Text>()
     for at, cell in reader.row {
       typed = csv.unescape_formula(cell)
-      cells[reader.names[at]] = if as_seen(typed).is_empty() { "" } else { unicode.trim(typed) }
+      cells[reader.names[at]] = if is_blank(typed) { "" } else { unicode.trim(typed) }
     }
 
     if cells.any((_, cell) => not cell.is_empty()) {
@@ -48,8 +48,6 @@ fn Sheet.parse(self, columns: [Str]) -> List<Row> {
 
   rows
 }
-
-fn column_name(heading: Str) -> Text { as_seen(heading).lower_ascii().replace(" ", "_") }
 
 const separators: [csv.Separator; 4] = [',', ';', '\t', '|']
 
@@ -79,9 +77,6 @@ pub fn Row.required(self, column: Str) -> Text {
   if not @has(column) { fail Invalid { message: "{column} is blank" } }
   @text(column)
 }
-
-// A document's number, a revision or a comment's number, which is the same in any case of letters.
-pub fn to_code(text: Str) -> Text { unicode.upper(unicode.name_key(text)) }
 
 pub fn Row.code(self, column: Str) -> Text { to_code(@required(column)) }
 
