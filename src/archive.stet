@@ -8,8 +8,9 @@ import io
 import json
 import sha256
 import ./ledger { Ledger }
+import ./listed_files { path_in }
+import ./refused { Refused }
 import ./reviews
-import ./scan { Refused, path_in }
 import ./transmittal { Item, Transmittal }
 
 // A ledger that's been lost or restored from an old backup is refused, since it would send

@@ -5,8 +5,9 @@ import ./archive
 import ./cell_text
 import ./ledger { Ledger }
 import ./project { Project }
+import ./refused { Refused }
 import ./report
-import ./scan { Refused }
+import ./scan
 import ./transmittal
 
 // `reread` has the documents whose latest review is to be taken from the sheets alone, and whose

@@ -7,8 +7,8 @@ import zone
 import ./archive
 import ./commands
 import ./ledger
+import ./refused { Refused }
 import ./report
-import ./scan { Refused }
 
 // No command saves a ledger in which an issued cover sheet has changed or gone.
 claim before archive.save(_, now) {

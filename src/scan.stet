@@ -1,19 +1,17 @@
 // Reads the files that people keep in a project's folder.
-import codec
 import io
-import sha256
 import time { Date }
 import ./cell_text
 import ./dispatches
 import ./document { Content, Document }
+import ./inbox
 import ./ledger { Ledger }
+import ./listed_files
 import ./lists
 import ./project { Project }
+import ./refused { Refused }
 import ./reviews
 import ./sheet { Sheet }
-
-// Why a command won't go ahead, in words for the user.
-pub data Refused { problems: List<Text> }
 
 // Brings the ledger up to date with the review sheets. Any mistake in any sheet refuses the whole
 // project, since a row that can't be read may be a comment.
@@ -51,7 +49,7 @@ pub fn read_project(
   contract = lists.read_contract(read_sheet(folder, "project.csv"), edit problems)
   var documents = lists.read_documents(read_sheet(folder, "documents.csv"), book, edit problems)
   steps = lists.read_steps(read_sheet(folder, "steps.csv"), documents, edit problems)
-  returned = review_sheets(folder, edit problems, edit warnings)
+  returned = inbox.review_sheets(folder, edit problems, edit warnings)
   reviews.record(returned, today, reread, edit book, edit problems)
   answered_off_list = if io.exists("{folder}/answers.csv") {
     lists.read_answers(read_sheet(folder, "answers.csv"), book, edit documents, edit problems)
@@ -68,10 +66,10 @@ pub fn read_project(
   if not problems.is_empty() { fail Refused { problems } }
 
   for _, edit listed in documents {
-    if not listed.file.is_empty() { listed.content = content_of(path_in(folder, listed.file)) }
+    listed.content = listed_files.content_of(folder, listed.file)
   }
 
-  problems.append(shared_files(folder, documents))
+  problems.append(listed_files.sharing_problems(folder, documents))
   problems.append(renumbered(documents, book))
   if not problems.is_empty() { fail Refused { problems } }
 
@@ -84,22 +82,6 @@ pub fn read_project(
     dispatches: sent_on,
     answered_off_list,
   }
-}
-
-// Two paths can lead to one file, through a link or on a disk that ignores capitals. The checksum
-// is compared too, since some network disks give all of their files the same identity.
-fn shared_files(folder: Path, documents: Map<Text, Document>) -> List<Text> {
-  var owners = Map<(Int, Int, Text), Text>(), problems = List<Text>()
-  for number, listed in documents {
-    :present(checksum) = listed.content else continue
-    stat = io.open(path_in(folder, listed.file)).stat()
-    owner = owners.get_or_insert((stat.device, stat.inode, checksum), number)
-    if owner != number {
-      problems.push("documents.csv: {number} has the same file as {owner}")
-    }
-  }
-
-  problems
 }
 
 spec fn was_sent_as(book: Ledger, number: Text, content: Content) -> Bool {
@@ -164,67 +146,4 @@ fn renumbered(documents: Map<Text, Document>, book: Ledger) -> List<Text> {
 
 fn read_sheet(folder: Path, name: Str) -> Sheet {
   Sheet { name, bytes: io.read("{folder}/{name}") }
-}
-
-// A workbook may hold comments, so it's a mistake unless it has been saved as CSV too. A link may
-// lead to some, and the walk doesn't follow it, so that's a mistake too.
-fn review_sheets(
-  folder: Path,
-  edit problems: List<Text>,
-  edit warnings: List<Text>,
-) -> List<Sheet> {
-  inbox: Path = "{folder}/reviews"
-  if not io.exists(inbox) { return [] }
-
-  var sheets = List<Sheet>(), unread = List<Text>()
-  for entry in io.walk(inbox, below => not is_hidden(below)) {
-    if entry.stat.kind == :folder or is_hidden(entry.name) { continue }
-    name = "reviews/{entry.name}"
-    if entry.stat.kind == :link {
-      problems.push("{name}: it's a symbolic link, so replace it with the file or folder itself")
-    } else if name.lower_ascii().ends_with(".csv") {
-      sheets.push(Sheet { name, bytes: io.read(entry.path) })
-    } else {
-      unread.push(name)
-    }
-  }
-
-  saved_as_csv = Set.of(sheets.map(each => without_ending(each.name)))
-  for name in unread {
-    if is_workbook(name) and not saved_as_csv.has(without_ending(name)) {
-      problems.push(
-        "{name}: it's a workbook, so save it as CSV UTF-8, named {without_ending(name)}.csv"
-      )
-    } else {
-      warnings.push("{name} wasn't read, since it isn't a .csv file")
-    }
-  }
-
-  sheets
-}
-
-fn is_workbook(name: Str) -> Bool {
-  [".xlsx", ".xlsm", ".xls", ".ods"].any(ending => name.lower_ascii().ends_with(ending))
-}
-
-fn without_ending(name: Str) -> Text { name.cut_last('.').0 }
-
-// Spreadsheets keep such files beside the ones that they have open.
-fn is_hidden(path: Str) -> Bool {
-  name = path.cut_last('/').1 else path
-  name.starts_with(".") or name.starts_with("~$")
-}
-
-// The path of a file that the document list names.
-pub fn path_in(folder: Path, file: Str) -> Path {
-  folder.inside(file) else panic("the document list only names files inside the folder")
-}
-
-fn content_of(path: Path) -> Content {
-  file = io.open(path) catch io.Error { reason: :missing, .. } { return :missing }
-  if file.size() == 0 { return :empty }
-
-  var hash = sha256.Sha256.new()
-  file.read_with(chunk => hash.add(chunk))
-  :present(codec.hex(hash.digest()))
 }
