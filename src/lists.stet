@@ -1,11 +1,12 @@
 // Reads the sheets that the supplier keeps. What these functions return is complete only if they
 // add nothing to `problems`.
-import ./cell_text { as_seen, plain_code, step_key, to_code }
+import ./cell_text { as_seen, step_key, to_code }
 import ./document { Answer, CoverText, Document }
 import ./history { CommentId }
 import ./ledger { Ledger }
 import ./project { Step }
 import ./references { comment_id_in, revision_in }
+import ./renumbering { FormerNumbers }
 import ./sheet { Invalid, Row, Sheet, each_row }
 import ./transmittal { Contract }
 
@@ -37,18 +38,14 @@ pub fn read_documents(
 
   var documents = Map<Text, Document>(), numbers = Set<Text>(), files = Set<Text>()
   rows = source.rows(["document", "title", "revision", "file"], edit problems)
-  unlisted = unlisted_by_plain_number(rows, book)
+  former = FormerNumbers(Set.of(rows.map(row => to_code(row.text("document")))), book)
   each_row(rows, edit problems, row => {
     listed = document_in(row, book)
     if not numbers.add(as_seen(listed.number)) {
       fail Invalid { message: "{listed.number} is listed twice" }
     }
 
-    if not book.histories.has(listed.number)
-        and unlisted.get(plain_code(listed.number)) is some(sent) {
-      fail Invalid { message: "{listed.number} was sent as {sent}, so list it as {sent}" }
-    }
-
+    former.refuse_lookalike(listed.number, book)
     if row.has("file") and not files.add(listed.file) {
       fail Invalid { message: "{listed.file} is already another document's file" }
     }
@@ -57,14 +54,6 @@ pub fn read_documents(
   })
 
   documents
-}
-
-// The documents that have been sent and aren't on the list. A spreadsheet turns 0100 into 100, and
-// if that passed for a new document, it would go out again without the answers to its comments.
-fn unlisted_by_plain_number(rows: [Row], book: Ledger) -> Map<Text, Text> {
-  listed = Set.of(rows.map(row => to_code(row.text("document"))))
-  unlisted = book.histories.keys().filter(number => not listed.has(number))
-  Map.of(unlisted, number => (plain_code(number), copy number))
 }
 
 fn document_in(row: Row, book: Ledger) -> Document {
