@@ -7,18 +7,17 @@ import ./ledger { Ledger }
 import ./project { Project }
 import ./refused { Refused }
 import ./report
+import ./reread
 import ./scan
 import ./transmittal
 
-// `reread` has the documents whose latest review is to be taken from the sheets alone, and whose
-// earlier go-aheads the sheets may take back.
-pub data Request { today: Date, reread: List<Text> }
+pub data Request { today: Date, to_reread: reread.Selection }
 
 pub fn run(folder: Path, request: Request, edit warnings: List<Text>) -> Text {
   // Nothing is forgotten, except the latest review and the go-aheads of a document that's reread.
   claim before archive.save(_, now) {
     last archive.load returned was
-      and ledger.remembers_all_but(was, now, request.reread.map(name => cell_text.to_code(name)))
+      and reread.changes_only_latest_reviews_and_go_aheads(was, now, request.to_reread.numbers)
   }
 
   // The ledger gains a cover sheet only once its bundle has been staged with that same sheet.
@@ -33,7 +32,7 @@ pub fn run(folder: Path, request: Request, edit warnings: List<Text>) -> Text {
 
   // The bundle is chosen from the whole list, and has the run's date.
   claim before Ledger.issue(_, _, documents, date) {
-    last read_project returned scanned
+    last scan.read_project returned scanned
       and documents == scanned.documents.values()
       and date == request.today
   }
@@ -48,10 +47,10 @@ pub fn run(folder: Path, request: Request, edit warnings: List<Text>) -> Text {
 
   _lock = io.lock("{folder}/")
   saved = archive.load(folder)
-  var state = read_project(folder, saved, request, edit warnings)
+  var state = scan.read_project(folder, saved, request.today, request.to_reread, edit warnings)
 
   // A comment may have gone only because its sheet has, so the user gets a run to put it back.
-  may_issue = ledger.dropped_comments(saved, state.book).is_empty()
+  may_issue = reread.dropped_comments(saved, state.book).is_empty()
   if may_issue
       and state.book.issue(state.contract, state.documents.values(), state.today) is some(issued) {
     archive.stage(folder, issued, state.book.covers[issued.number - 1])
@@ -86,11 +85,9 @@ pub fn show_status(folder: Path, request: Request, edit warnings: List<Text>) ->
 pub fn show_history(folder: Path, name: Str, request: Request, edit warnings: List<Text>) -> Text {
   state = inspect(folder, request, edit warnings)
   number = cell_text.to_code(name)
-  if not state.book.histories.has(number) { fail never_sent(name) }
+  if not state.book.histories.has(number) { fail refused.never_sent(name) }
   report.document_history(number, state.dated_history(number), state.today)
 }
-
-fn never_sent(name: Str) -> Refused { Refused { problems: ["{name} has never been sent"] } }
 
 pub fn show_cover(folder: Path, name: Str) -> Text {
   _lock = io.lock("{folder}/", shared: true)
@@ -106,45 +103,5 @@ fn inspect(folder: Path, request: Request, edit warnings: List<Text>) -> Project
   _lock = io.lock("{folder}/", shared: true)
   book = archive.load(folder)
   archive.check_covers(folder, book, edit warnings)
-  read_project(folder, book, request, edit warnings)
-}
-
-fn read_project(
-  folder: Path,
-  saved: Ledger,
-  request: Request,
-  edit warnings: List<Text>,
-) -> Project {
-  claim if succeeds {
-    result.book.covers == saved.covers and result.today == request.today
-  }
-
-  claim if succeeds {
-    ledger.remembers_all_but(
-      saved,
-      result.book,
-      request.reread.map(name => cell_text.to_code(name)),
-    )
-  }
-
-  var book = saved
-  for number in request.reread {
-    // Without this, the claim above takes a long search.
-    invariant ledger.remembers_all_but(
-      saved,
-      book,
-      request.reread.map(name => cell_text.to_code(name)),
-    )
-
-    if not book.forget_latest_review(cell_text.to_code(number)) { fail never_sent(number) }
-  }
-
-  reread = request.reread.map(name => cell_text.to_code(name))
-  state = scan.read_project(folder, book, request.today, reread, edit warnings)
-  for (number, comment) in ledger.dropped_comments(saved, state.book) {
-    subject = "comment {comment.id.number} on {number} revision {comment.id.revision}"
-    warnings.push("--reread drops {subject}: {comment.text}")
-  }
-
-  state
+  scan.read_project(folder, book, request.today, request.to_reread, edit warnings)
 }

@@ -9,6 +9,11 @@ pub type Verdict = approved | rejected | withdrawn | conditional
 
 pub data Review { returned: Date, verdict: Verdict }
 
+// A rejection takes back a conditional verdict of the same day.
+pub fn Review.takes_back(self, recorded: Review) -> Bool {
+  @verdict == :rejected and recorded.verdict == :conditional and @returned == recorded.returned
+}
+
 // The customer numbers the comments afresh on each revision.
 pub data CommentId { revision: Text, number: Text }
 pub data Comment { id: CommentId, text: Text }
@@ -63,18 +68,24 @@ pub spec fn is_taken_back(was: Round, now: Round) -> Bool {
     and now == Round { ..was, review: Review { returned: review.returned, verdict: :rejected } }
 }
 
-// All that was recorded is still there, except perhaps the verdict and the comments of `forgotten`,
-// and if the document `is_reread`, any go-ahead that has been taken back.
-pub spec fn remembers(was: History, now: History, forgotten: Text?, is_reread: Bool) -> Bool {
+pub spec data Except {
+  review_of: Text? = none,  // This revision's verdict and comments may have changed or gone.
+  go_aheads: Bool = false,  // Any go-ahead may have been taken back.
+}
+
+// All that was recorded is still there, apart from the exceptions.
+pub spec fn remembers(was: History, now: History, exceptions: Except) -> Bool {
   was.rounds.size <= now.rounds.size
     and (every at, round in was.rounds {
-      if round.review is not none and forgotten != round.revision {
-        round == now.rounds[at] or (is_reread and is_taken_back(round, now.rounds[at]))
+      if round.review is not none and exceptions.review_of != round.revision {
+        round == now.rounds[at] or (exceptions.go_aheads and is_taken_back(round, now.rounds[at]))
       } else {
         round == Round { ..now.rounds[at], review: round.review }
       }
     })
-    and was.comments.all(comment => now.comments.has(comment) or forgotten == comment.id.revision)
+    and was.comments.all(
+      comment => now.comments.has(comment) or exceptions.review_of == comment.id.revision
+    )
 }
 
 pub fn History.new() -> History { History {} }
@@ -166,7 +177,7 @@ pub fn History.submit(edit self, take round: Round) {
 pub type Mismatch =
   | never_sent
   | returned_before_sent(Date)
-  | other_review(Review)
+  | other_review(recorded: Review, offered: Review)
   | no_verdict
   | other_text(Text)
 
@@ -198,7 +209,10 @@ pub fn History.record_review(edit self, revision: Str, review: Review) {
   claim if succeeds { gains_review(old self, self, revision, review) } else { self == old self }
 
   at = @find_round(revision)
-  if @rounds[at].review is some(known) and known != review { fail Mismatch.other_review(known) }
+  if @rounds[at].review is some(known) and known != review {
+    fail Mismatch.other_review(known, review)
+  }
+
   sent = @rounds[at].sent
   if review.returned.day_number() < sent.day_number() { fail Mismatch.returned_before_sent(sent) }
   @rounds[at].review = review
@@ -238,8 +252,8 @@ pub spec fn loses_latest_review(was: History, now: History) -> Bool {
     and now.comments == was.comments.filter(comment => comment.id.revision != latest.revision)
 }
 
-// Lets a mistyped review be entered again. Only the latest revision's can be, since a cover sheet
-// has been issued on the strength of each earlier one.
+// Lets the latest review be entered afresh. A cover sheet has been issued on the strength of each
+// earlier one, so the only correction to those is `take_back_go_ahead`.
 pub fn History.forget_latest_review(edit self) {
   claim loses_latest_review(old self, self)
 
@@ -269,8 +283,9 @@ pub fn History.take_back_go_ahead(edit self, revision: Str, returned: Date) {
   claim takes_back(old self, self, revision, returned)
 
   at = @rounds.find_where(round => round.revision == revision) else return
-  if @rounds[at].review == Review { returned, verdict: :conditional } {
-    @rounds[at].review = Review { returned, verdict: :rejected }
+  rejection = Review { returned, verdict: :rejected }
+  if @rounds[at].review is some(recorded) and rejection.takes_back(recorded) {
+    @rounds[at].review = rejection
   }
 }
 

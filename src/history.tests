@@ -13,8 +13,8 @@ test "a review has to name a revision that had been sent by then" {
 test "a review can be read again, but not contradicted" {
   var past = reviewed_once(:rejected)
   past.record_review("A", review_of(:rejected, 5))
-  expect past.record_review("A", review_of(:approved, 5)) fails :other_review(_)
-  expect past.record_review("A", review_of(:rejected, 6)) fails :other_review(_)
+  expect past.record_review("A", review_of(:approved, 5)) fails :other_review(_, _)
+  expect past.record_review("A", review_of(:rejected, 6)) fails :other_review(_, _)
   expect past == reviewed_once(:rejected)
 }
 

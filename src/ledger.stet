@@ -3,7 +3,7 @@ import json { Json }
 import time { Date }
 import ./cell_text
 import ./document { Document }
-import ./history { Comment, History, Review, Round }
+import ./history { Comment, Except, History, Review, Round }
 import ./transmittal { Contract, Item, Transmittal }
 
 // Transmittal n's cover sheet is `covers[n - 1]`. It's kept as text, so that neither a new title in
@@ -24,46 +24,8 @@ pub spec fn keeps_covers(was: Ledger, now: Ledger) -> Bool {
 // No submission, verdict or comment has changed or gone.
 pub spec fn remembers_all(was: Ledger, now: Ledger) -> Bool {
   every number, past in was.histories {
-    now.histories.get(number) is some(later) and history.remembers(past, later, none, false)
+    now.histories.get(number) is some(later) and history.remembers(past, later, Except {})
   }
-}
-
-// The same, except for the go-aheads that have been taken back on the documents in `reread`.
-pub spec fn remembers_all_but_go_aheads(was: Ledger, now: Ledger, reread: [Text]) -> Bool {
-  every number, past in was.histories {
-    now.histories.get(number) is some(later)
-      and history.remembers(past, later, none, reread.has(number))
-  }
-}
-
-// The same, except also for the latest review of each document in `reread`.
-pub spec fn remembers_all_but(was: Ledger, now: Ledger, reread: [Text]) -> Bool {
-  every number, past in was.histories {
-    forgotten = if reread.has(number) { past.rounds.last()?.revision } else { none }
-    now.histories.get(number) is some(later)
-      and history.remembers(past, later, forgotten, reread.has(number))
-  }
-}
-
-// Every comment is still there, word for word.
-pub spec fn keeps_comments(was: Ledger, now: Ledger) -> Bool {
-  every number, past in was.histories {
-    every comment in past.comments {
-      now.histories.get(number) is some(later) and later.has_comment(comment)
-    }
-  }
-}
-
-// The comments that have gone or changed, each with its document's number.
-pub fn dropped_comments(was: Ledger, now: Ledger) -> List<(Text, Comment)> {
-  claim result.is_empty() == keeps_comments(was, now)
-
-  was.histories.keys().flat_map(number => {
-    later = now.history_of(number)
-    was.history_of(number).comments
-      .filter(comment => not later.has_comment(comment))
-      .map(comment => (copy number, copy comment))
-  })
 }
 
 pub fn Ledger.new() -> Ledger { Ledger { histories: Map(), covers: [] } }

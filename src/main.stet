@@ -9,6 +9,7 @@ import ./commands
 import ./ledger
 import ./refused { Refused }
 import ./report
+import ./reread
 
 // No command saves a ledger in which an issued cover sheet has changed or gone.
 claim before archive.save(_, now) {
@@ -18,13 +19,14 @@ claim before archive.save(_, now) {
 // Nor one that has lost or changed a submission, or the review of any revision but the latest,
 // except that a conditional verdict may have become a rejection.
 claim before archive.save(_, now) {
-  last archive.load returned was and ledger.remembers_all_but(was, now, was.histories.keys())
+  last archive.load returned was
+    and reread.changes_only_latest_reviews_and_go_aheads(was, now, was.histories.keys())
 }
 
 // No command both drops a comment and issues a bundle, which might have had to answer it.
 claim before archive.save(_, now) {
   last archive.load returned was
-    and (now.covers.size == was.covers.size or ledger.keeps_comments(was, now))
+    and (now.covers.size == was.covers.size or reread.keeps_comments(was, now))
 }
 
 claim never uses files except [files.read, io.lock, archive.stage, archive.save, archive.publish]
@@ -50,7 +52,11 @@ fn local_date() -> Date { zone.local(system.time_zone()).to_local(Clock.now()).d
 
 // Returns what to print.
 fn execute(options: Options, edit warnings: List<Text>) -> Text {
-  request = commands.Request { today: options.today else local_date(), reread: options.reread }
+  request = commands.Request {
+    today: options.today else local_date(),
+    to_reread: reread.Selection(options.reread),
+  }
+
   match options.command {
     :run(folder) => {
       // A mistyped year would stay in the ledger, and refuse every run until it came.

@@ -4,6 +4,7 @@ import time { Date }
 import ./history { Comment, CommentId, Mismatch, Review, Verdict }
 import ./ledger { Ledger }
 import ./references { comment_id_in, revision_in }
+import ./reread
 import ./sheet { Invalid, Row, Sheet, each_row }
 import ./transmittal { Transmittal }
 
@@ -20,57 +21,29 @@ pub fn blank_sheet(issued: Transmittal) -> Text {
   "\u{feff}{writer.take_text()}"
 }
 
-// A row may have a verdict, a comment or both. The verdicts are recorded first, so the order of the
-// rows and of the sheets doesn't matter. `reread` has the documents whose go-aheads a rejection may
-// take back.
-pub fn record(
-  sheets: [Sheet],
-  today: Date,
-  reread: [Text],
-  edit book: Ledger,
-  edit problems: List<Text>,
-) {
-  claim book.covers == old book.covers
-  claim ledger.remembers_all_but_go_aheads(old book, book, reread)
-
+pub fn rows_in(sheets: [Sheet], edit problems: List<Text>) -> List<Row> {
   var rows = List<Row>()
   for returned in sheets { rows.append(returned.rows(columns, edit problems)) }
+  rows
+}
 
-  // This comes first, so that any row that still says conditional contradicts the record.
-  if not reread.is_empty() { take_back_go_aheads(rows, reread, edit book) }
+// A row may have a verdict, a comment or both. The verdicts are recorded first, so the order of the
+// rows and of the sheets doesn't matter.
+pub fn record(rows: [Row], today: Date, edit book: Ledger, edit problems: List<Text>) {
+  claim book.covers == old book.covers
+  claim ledger.remembers_all(old book, book)
 
   each_row(rows, edit problems, row => {
-    invariant ledger.remembers_all_but_go_aheads(old book, book, reread)
+    invariant ledger.remembers_all(old book, book)
 
     if row.has("verdict") or row.has("returned") { record_verdict(row, today, edit book) }
   })
 
   each_row(rows, edit problems, row => {
-    invariant ledger.remembers_all_but_go_aheads(old book, book, reread)
+    invariant ledger.remembers_all(old book, book)
 
     if row.has("comment") or row.has("comment_no") { record_comment(row, edit book) }
   })
-}
-
-// A row that can't be read is passed over here, and reported when its verdict is recorded.
-fn take_back_go_aheads(rows: [Row], reread: [Text], edit book: Ledger) {
-  claim book.covers == old book.covers
-  claim ledger.remembers_all_but_go_aheads(old book, book, reread)
-
-  for row in rows {
-    invariant ledger.remembers_all_but_go_aheads(old book, book, reread)
-
-    if Verdict.from_name(row.text("verdict").lower_ascii()) != :rejected { continue }
-    (number, revision, returned) = (
-      row.code("document"),
-      revision_in(row, book),
-      row.date("returned"),
-    ) catch _ {
-      continue
-    }
-
-    if reread.has(number) { book.take_back_go_ahead(number, revision, returned) }
-  }
 }
 
 fn record_verdict(row: Row, today: Date, edit book: Ledger) {
@@ -101,9 +74,7 @@ fn record_verdict(row: Row, today: Date, edit book: Ledger) {
   number = row.code("document")
   revision = revision_in(row, book)
   book.record_review(number, revision, Review { returned, verdict }) catch mismatch {
-    takes_back =
-      verdict == :rejected and mismatch == :other_review(Review { returned, verdict: :conditional })
-    fail explain(mismatch, book, number, revision, takes_back)
+    fail explain(mismatch, book, number, revision)
   }
 }
 
@@ -129,24 +100,17 @@ fn record_comment(row: Row, edit book: Ledger) {
   }
 }
 
-// The row `takes_back` a go-ahead if it has a rejection on that verdict's day.
-fn explain(
-  mismatch: Mismatch,
-  book: Ledger,
-  number: Str,
-  revision: Str,
-  takes_back: Bool = false,
-) -> Invalid {
+fn explain(mismatch: Mismatch, book: Ledger, number: Str, revision: Str) -> Invalid {
   reason: Text = match mismatch {
     :never_sent => "has never been sent"
     :returned_before_sent(sent) => "wasn't sent until {sent}"
-    :other_review(known) => "is already recorded as {known.verdict.name} on {known.returned}"
+    :other_review(known, _) => "is already recorded as {known.verdict.name} on {known.returned}"
     :no_verdict => "has a comment but no verdict"
     :other_text(known) => "already has another comment with this number: {known}"
   }
 
-  can_reread = mismatch is :other_review(_) | :other_text(_)
-    and (takes_back or book.history_of(number).rounds.last()?.revision == revision)
+  can_reread =
+    book.histories.get(number) is some(past) and reread.could_correct(mismatch, past, revision)
   advice: Text = if can_reread { " (to correct that, use --reread {number})" } else { "" }
   Invalid { message: "{number} revision {revision} {reason}{advice}" }
 }

@@ -4,10 +4,12 @@ import ./lists
 import ./samples { comment_on, contract, day, ledger_after_sending, listed_at, review_of, sheet_of }
 
 // Reads each line as a sheet of its own on 9 March, and returns the problems.
-fn scan(edit book: Ledger, lines: [Str], reread: [Text] = []) -> List<Text> {
+fn scan(edit book: Ledger, lines: [Str], to_reread: [Text] = []) -> List<Text> {
   var problems = List<Text>()
   sheets = lines.map(line => Sheet { name: "r.csv", bytes: "{columns.join(",")}\n{line}\n".bytes })
-  record(sheets, day(9), reread, edit book, edit problems)
+  rows = rows_in(sheets, edit problems)
+  reread.take_back_go_aheads(reread.Selection(to_reread), rows, edit book)
+  record(rows, day(9), edit book, edit problems)
   problems.map(problem => copy problem.trim_prefix("r.csv, row 2: "))
 }
 
@@ -90,12 +92,12 @@ fn resubmitted_after(verdict: Verdict) -> Ledger {
 
 test "the only earlier verdict that can be corrected is a go-ahead, to a rejection on its day" {
   (recorded, verdict, returned) = (each(Verdict.all), each(Verdict.all), each(4, 5, 6))
-  reread: Text = each("GA-1", "WP-1")
+  selected: Text = each("GA-1", "WP-1")
   var book = resubmitted_after(recorded)
-  problems = scan(edit book, ["ga-1,1,{day(returned)},{verdict.name.upper_ascii()},,"], [reread])
+  problems = scan(edit book, ["ga-1,1,{day(returned)},{verdict.name.upper_ascii()},,"], [selected])
 
   takes_back = (recorded, verdict, returned) == (:conditional, :rejected, 5)
-  if takes_back and reread == "GA-1" {
+  if takes_back and selected == "GA-1" {
     expect problems == [] and book == resubmitted_after(:rejected)
     return
   }
@@ -155,7 +157,8 @@ fn expect_round_trip(number: Str, revision: Str) {
     :set(2, 3, "approved"),
   ])
 
-  record([sheet_of(filled)], day(9), [], edit book, edit problems)
+  rows = rows_in([sheet_of(filled)], edit problems)
+  record(rows, day(9), edit book, edit problems)
   expect problems == []
   expect documents[0].standing(book.history_of(documents[0].number)) == :approved
 }

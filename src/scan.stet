@@ -9,6 +9,7 @@ import ./lists
 import ./project { Project }
 import ./refused { Refused }
 import ./renumbering
+import ./reread
 import ./reviews
 import ./sheet { Sheet }
 
@@ -16,17 +17,15 @@ import ./sheet { Sheet }
 // project, since a row that can't be read may be a comment.
 pub fn read_project(
   folder: Path,
-  take book: Ledger,
+  saved: Ledger,
   today: Date,
-  reread: [Text],
+  to_reread: reread.Selection,
   edit warnings: List<Text>,
 ) -> Project {
-  claim if succeeds {
-    result.book.covers == old book.covers and result.today == today
-  }
+  claim if succeeds { result.book.covers == saved.covers and result.today == today }
 
   claim if succeeds {
-    ledger.remembers_all_but_go_aheads(old book, result.book, reread)
+    reread.changes_only_latest_reviews_and_go_aheads(saved, result.book, to_reread.numbers)
   }
 
   claim if succeeds { project.is_by_number(result.documents) }
@@ -40,6 +39,9 @@ pub fn read_project(
       and result.dispatches.all((_, sent) => sent.day_number() <= today.day_number())
   }
 
+  // This comes first, so that a mistyped day of return doesn't limit today.
+  var book = saved
+  reread.forget_latest_reviews(to_reread, edit book)
   if book.last_date() is some(last) and today < last {
     fail Refused { problems: ["today can't be {today}, since the ledger goes up to {last}"] }
   }
@@ -48,8 +50,7 @@ pub fn read_project(
   contract = lists.read_contract(read_sheet(folder, "project.csv"), edit problems)
   var documents = lists.read_documents(read_sheet(folder, "documents.csv"), book, edit problems)
   steps = lists.read_steps(read_sheet(folder, "steps.csv"), documents, edit problems)
-  returned = inbox.review_sheets(folder, edit problems, edit warnings)
-  reviews.record(returned, today, reread, edit book, edit problems)
+  record_reviews(folder, today, to_reread, edit book, edit problems, edit warnings)
   answered_off_list = if io.exists("{folder}/answers.csv") {
     lists.read_answers(read_sheet(folder, "answers.csv"), book, edit documents, edit problems)
   } else {
@@ -72,6 +73,7 @@ pub fn read_project(
   problems.append(renumbering.file_problems(documents, book))
   if not problems.is_empty() { fail Refused { problems } }
 
+  reread.warn_of_dropped_comments(saved, book, edit warnings)
   Project {
     today,
     contract: contract else panic("a missing contract is a problem"),
@@ -81,6 +83,23 @@ pub fn read_project(
     dispatches: sent_on,
     answered_off_list,
   }
+}
+
+fn record_reviews(
+  folder: Path,
+  today: Date,
+  to_reread: reread.Selection,
+  edit book: Ledger,
+  edit problems: List<Text>,
+  edit warnings: List<Text>,
+) {
+  claim book.covers == old book.covers
+  claim reread.changes_only_go_aheads(old book, book, to_reread.numbers)
+
+  sheets = inbox.review_sheets(folder, edit problems, edit warnings)
+  rows = reviews.rows_in(sheets, edit problems)
+  reread.take_back_go_aheads(to_reread, rows, edit book)
+  reviews.record(rows, today, edit book, edit problems)
 }
 
 fn read_sheet(folder: Path, name: Str) -> Sheet {

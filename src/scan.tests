@@ -12,7 +12,7 @@ fn scan_list(book: Ledger, rows: Str) -> Project {
   io.save("p/steps.csv", "step,start,document")
   io.save("p/documents.csv", "document,title,revision,file\n{rows}")
   var warnings = List<Text>()
-  read_project("p", book, day(9), [], edit warnings)
+  read_project("p", book, day(9), reread.Selection([]), edit warnings)
 }
 
 // Returns the numbers of the documents that are bundled.

@@ -39,6 +39,16 @@ test "several documents can be reread at once" with scenarios {
   })
 }
 
+test "a day of return that's being corrected doesn't limit today" with scenarios {
+  with_project(() => {
+    _ = on_day(1, "run p")
+    write_review("1.csv", "GA-1,A,2021-03-09,approved,,")
+    _ = on_day(9, "run p")
+    write_review("1.csv", "GA-1,A,2021-03-04,approved,,")
+    expect on_day(5, "run p --reread GA-1").stdout.contains("Forge  released")
+  })
+}
+
 test "correcting a date doesn't send a revision past a comment whose sheet is gone" with scenarios {
   with_project(() => {
     first_round()
@@ -111,7 +121,7 @@ test "a mistyped go-ahead can be taken back after the next revision has gone out
   })
 }
 
-test "a review that a later cover sheet rests on can't be corrected" with scenarios {
+test "an earlier rejection can't be corrected to an approval" with scenarios {
   with_project(() => {
     prepare_second_bundle()
     _ = on_day(8, "run p")
