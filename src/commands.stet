@@ -86,7 +86,7 @@ pub fn show_history(folder: Path, name: Str, request: Request, edit warnings: Li
   state = inspect(folder, request, edit warnings)
   number = cell_text.to_code(name)
   if not state.book.histories.has(number) { fail refused.never_sent(name) }
-  report.document_history(number, state.dated_history(number), state.today)
+  report.document_history(state, number)
 }
 
 pub fn show_cover(folder: Path, name: Str) -> Text {

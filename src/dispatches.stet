@@ -1,8 +1,8 @@
 // Reads dispatches.csv, which has the days on which bundles really went out.
 import time { Date }
-import ./history { Dispatches }
 import ./ledger { Ledger }
 import ./sheet { Invalid, Sheet, each_row }
+import ./timeline { Dispatches, could_go_out }
 import ./transmittal
 
 // What this returns is complete only if it adds nothing to `problems`. The ledger has to have
@@ -44,7 +44,7 @@ spec fn is_possible(book: Ledger, number: Size, sent: Date, today: Date) -> Bool
   sent.day_number() <= today.day_number() and every _, past in book.histories {
     every round in past.rounds {
       if round.transmittal == number {
-        round.sent.day_number() <= sent.day_number()
+        round.issued.day_number() <= sent.day_number()
           and if round.review is some(review) and review.verdict != :withdrawn {
             sent.day_number() <= review.returned.day_number()
           }
@@ -53,6 +53,7 @@ spec fn is_possible(book: Ledger, number: Size, sent: Date, today: Date) -> Bool
   }
 }
 
+// Dates are compared by their day numbers, since the proofs about days count in those.
 fn check_date(book: Ledger, number: Size, sent: Date, today: Date) {
   claim succeeds == is_possible(book, number, sent, today)
 
@@ -62,12 +63,12 @@ fn check_date(book: Ledger, number: Size, sent: Date, today: Date) {
 
   for document, past in book.histories {
     round = past.rounds.first_where(
-      each => each.transmittal == number and not each.could_go_out(sent)
+      each => each.transmittal == number and not could_go_out(each, sent)
     ) else continue
-    reason: Text = if sent < round.sent {
-      "it wasn't issued until {round.sent}"
+    reason: Text = if sent.day_number() < round.issued.day_number() {
+      "it wasn't issued until {round.issued}"
     } else {
-      "{document} revision {round.revision} came back on {round.last_moved()}"
+      "{document} revision {round.revision} came back on {round.last_date()}"
     }
 
     fail Invalid {

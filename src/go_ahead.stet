@@ -75,7 +75,7 @@ pub fn find(listed: Document, past: History) -> GoAhead? {
   GoAhead {
     revision: given.revision,
     transmittal: given.transmittal,
-    returned: given.last_moved(),
+    returned: given.last_date(),
     state,
   }
 }

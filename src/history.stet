@@ -26,32 +26,33 @@ fn Comment.is_same_as(self, other: Comment) -> Bool {
 pub type IssuedAnswer = Text where not it.is_empty()
 pub data Reply { comment: Comment, answer: IssuedAnswer }
 
-// One revision's trip to the customer and back.
+// One revision that was bundled, and its review.
 pub data Round {
   revision: Text,
   sha256: Text,
   transmittal: Size,
-  sent: Date,                // In the ledger, this is the day of its bundle's run.
+  issued: Date,              // The day of its bundle's run. A Timeline has the day it went out.
   review_days: u16? = none,  // The period on its cover sheet, which an older ledger lacks.
   replies: List<Reply> = [],
   review: Review? = none,
 }
 
+Round is Json { issued as "sent" }
+
 pub fn Round.is_approved(self) -> Bool { @review is some(review) and review.verdict == :approved }
 
-// The day on which this revision last changed hands.
-pub fn Round.last_moved(self) -> Date { @review?.returned else @sent }
+pub fn Round.last_date(self) -> Date { @review?.returned else @issued }
 
 pub type History {
   pub readonly rounds: List<Round> = [],
   pub readonly comments: List<Comment> = [],
 }
-  // Nothing comes back before it was sent.
-  claim every round in @rounds { round.sent.day_number() <= round.last_moved().day_number() }
+  // Nothing comes back before it was issued.
+  claim every round in @rounds { round.issued.day_number() <= round.last_date().day_number() }
   // The sides take turns: a revision goes out only once the one before it has come back.
   claim every at in 1..@rounds.size {
     @rounds[at - 1].review is not none
-      and @rounds[at - 1].last_moved().day_number() <= @rounds[at].sent.day_number()
+      and @rounds[at - 1].last_date().day_number() <= @rounds[at].issued.day_number()
   }
   // No revision is sent twice.
   // allow(slow-guard): a document has few revisions
@@ -158,11 +159,11 @@ pub fn History.is_with_customer(self) -> Bool {
 // Whether all that's recorded had happened by this date.
 pub fn History.ends_by(self, date: Date) -> Bool {
   latest = @rounds.last() else return true
-  latest.last_moved().day_number() <= date.day_number()
+  latest.last_date().day_number() <= date.day_number()
 }
 
 pub fn History.submit(edit self, take round: Round) {
-  require round.review is none and @ends_by(round.sent)
+  require round.review is none and @ends_by(round.issued)
   require not @is_with_customer() and not @has_sent(round.revision)
   require every comment in @comments {
     if @is_open(comment) { has_reply(round.replies, comment) }
@@ -176,7 +177,7 @@ pub fn History.submit(edit self, take round: Round) {
 // Why a line of a review sheet doesn't fit the history.
 pub type Mismatch =
   | never_sent
-  | returned_before_sent(Date)
+  | returned_before_issued(Date)
   | other_review(recorded: Review, offered: Review)
   | no_verdict
   | other_text(Text)
@@ -185,11 +186,11 @@ fn History.find_round(self, revision: Str) -> Size {
   @rounds.find_where(round => round.revision == revision) else fail Mismatch.never_sent
 }
 
-// The revision had been sent by the day of the review, and has no other review.
+// The revision had been issued by the day of the review, and has no other review.
 pub spec fn review_fits(past: History, revision: Str, review: Review) -> Bool {
   any round in past.rounds {
     round.revision == revision
-      and round.sent.day_number() <= review.returned.day_number()
+      and round.issued.day_number() <= review.returned.day_number()
       and (round.review is none or round.review == review)
   }
 }
@@ -213,8 +214,11 @@ pub fn History.record_review(edit self, revision: Str, review: Review) {
     fail Mismatch.other_review(known, review)
   }
 
-  sent = @rounds[at].sent
-  if review.returned.day_number() < sent.day_number() { fail Mismatch.returned_before_sent(sent) }
+  issued = @rounds[at].issued
+  if review.returned.day_number() < issued.day_number() {
+    fail Mismatch.returned_before_issued(issued)
+  }
+
   @rounds[at].review = review
 }
 
@@ -287,57 +291,4 @@ pub fn History.take_back_go_ahead(edit self, revision: Str, returned: Date) {
   if @rounds[at].review is some(recorded) and rejection.takes_back(recorded) {
     @rounds[at].review = rejection
   }
-}
-
-// The days on which bundles really went out, by transmittal number.
-pub type Dispatches = Map<Size, Date>
-
-// If its bundle went out on this date. A withdrawal before then leaves the customer no days.
-fn Round.sent_with_bundle(self, date: Date) -> Date {
-  if @review?.verdict != :withdrawn { return date }
-  if @last_moved().day_number() < date.day_number() { @last_moved() } else { date }
-}
-
-// With this date for its bundle, it's sent neither before the run nor after its return.
-pub fn Round.could_go_out(self, date: Date) -> Bool {
-  sent = @sent_with_bundle(date)
-  @sent.day_number() <= sent.day_number() <= (@review?.returned else sent).day_number()
-}
-
-pub fn History.fits(self, dispatches: Dispatches) -> Bool {
-  @rounds.all(round => round.could_go_out(dispatches.get(round.transmittal) else round.sent))
-}
-
-// The bundle's date if it has one, or the day of the withdrawal if that came first.
-pub spec fn counts_as_sent(round: Round, dispatches: Dispatches) -> Date {
-  sent = dispatches.get(round.transmittal) else return round.sent
-  review = round.review else return sent
-  if review.verdict == :withdrawn and review.returned.day_number() < sent.day_number() {
-    review.returned
-  } else {
-    sent
-  }
-}
-
-// Each revision has the date on which it counts as sent, and nothing else has changed.
-pub spec fn is_redated(was: History, now: History, dispatches: Dispatches) -> Bool {
-  now.comments == was.comments
-    and now.rounds.size == was.rounds.size
-    and every at, round in was.rounds {
-      now.rounds[at] == Round { ..round, sent: counts_as_sent(round, dispatches) }
-    }
-}
-
-// The history as if each bundle had been issued on the day that it went out.
-pub fn History.as_dispatched(self, dispatches: Dispatches) -> History {
-  require @fits(dispatches)
-
-  claim is_redated(self, result, dispatches)
-
-  rounds = @rounds.map(round => {
-    date = dispatches.get(round.transmittal) else round.sent
-    Round { ..round, sent: round.sent_with_bundle(date) }
-  })
-
-  History { rounds, comments: @comments }
 }

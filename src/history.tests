@@ -3,7 +3,7 @@ import ./samples { comment_on, day, review_of, reviewed_once, round_of, sent_onc
 test "a review has to name a revision that had been sent by then" {
   var past = sent_once()
   expect past.record_review("B", review_of(:approved, 5)) fails :never_sent
-  expect past.record_review("A", review_of(:approved, 0)) fails :returned_before_sent(_)
+  expect past.record_review("A", review_of(:approved, 0)) fails :returned_before_issued(_)
   expect past.is_with_customer()
 
   past.record_review("A", review_of(:approved, 1))

@@ -55,7 +55,7 @@ pub spec fn keeps_others(was: Ledger, now: Ledger, number: Str) -> Bool {
 
 // The date of the latest submission or return.
 pub fn Ledger.last_date(self) -> Date? {
-  @histories.filter_map((_, past) => past.rounds.last()?.last_moved()).max()
+  @histories.filter_map((_, past) => past.rounds.last()?.last_date()).max()
 }
 
 pub fn Ledger.record_review(edit self, number: Str, revision: Str, review: Review) {
@@ -143,7 +143,7 @@ spec fn is_entered(was: Ledger, now: Ledger, issued: Transmittal, item: Item) ->
     revision: item.revision,
     sha256: item.sha256,
     transmittal: issued.number,
-    sent: issued.date,
+    issued: issued.date,
     review_days: item.review_days,
     replies: item.replies,
     review: none,
@@ -222,7 +222,7 @@ pub fn Ledger.issue(
     }
   }
 
-  // Each revision is entered under its own document as sent today, and the others are left alone.
+  // Each revision is entered under its own document as issued today, and the others are left alone.
   claim if result is some(issued) {
     issued.date == today
       and issued.items.all(item => is_entered(old self, self, issued, item))
@@ -258,7 +258,7 @@ pub fn Ledger.issue(
       revision: item.revision,
       sha256: item.sha256,
       transmittal: issued.number,
-      sent: today,
+      issued: today,
       review_days: item.review_days,
       replies: item.replies,
     })

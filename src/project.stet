@@ -2,8 +2,9 @@
 import time { Date, days_between }
 import ./document { Document, Standing }
 import ./go_ahead { GoAhead }
-import ./history { Comment, CommentId, Dispatches, History, Round }
+import ./history { Comment, CommentId }
 import ./ledger { Ledger }
+import ./timeline { Dispatches, Timeline, Trip }
 import ./transmittal { Contract }
 
 // A manufacturing step, and the numbers of the documents that have to be approved before it starts.
@@ -33,11 +34,10 @@ pub spec fn is_by_number(documents: Map<Text, Document>) -> Bool {
   every number, listed in documents { listed.number == number }
 }
 
-// The history to count days from. Approvals, steps and bundles go by the ledger's own.
-pub fn Project.dated_history(self, number: Str) -> History {
-  claim history.is_redated(@book.history_of(number), result, @dispatches)
+pub fn Project.timeline_of(self, number: Str) -> Timeline {
+  claim timeline.is_timeline_of(result, @book.history_of(number), @dispatches)
 
-  @book.history_of(number).as_dispatched(@dispatches)
+  Timeline(@book.history_of(number), @dispatches)
 }
 
 pub fn Project.standing(self, listed: Document) -> Standing {
@@ -98,17 +98,10 @@ pub fn Project.state_of(self, step: Step) -> StepState {
 
 // Dispatch dates have no say in what's approved or ready to bundle, or in which steps may start.
 pub proof fn dates_decide_nothing(state: Project, listed: Document, step: Step) {
-  require state.book.history_of(listed.number).fits(state.dispatches)
-
   spec undated = Project { ..state, dispatches: Map() }
 
   claim state.standing(listed) == undated.standing(listed)
   claim state.state_of(step) == undated.state_of(step)
-
-  // The report's "To do" goes by the dated history, and has to agree.
-  spec (dated, issued) = (state.dated_history(listed.number), state.book.history_of(listed.number))
-  claim document.has_approval(listed, dated) == document.has_approval(listed, issued)
-  claim document.is_eligible(listed, dated) == document.is_eligible(listed, issued)
 }
 
 // The listed documents, and then those that have been sent and taken off the list.
@@ -224,14 +217,14 @@ pub fn Project.chase_list(self) -> List<Chase> {
   var list = List<Chase>()
   for number, listed in @documents {
     if @standing(listed) is :approved { continue }
-    past = @dated_history(number)
+    dated = @timeline_of(number)
     blocked = steps_by_need.get(number) else []
     days_left = blocked.first().map(at => days_between(@today, steps[at].start))
     list.push(Chase {
       listed,
       blocks: blocked.map(at => copy steps[at].name),
-      slack: days_left.map(left => left - days_to_approval(listed, past, @today)),
-      waited: days_waited(past, @today),
+      slack: days_left.map(left => left - days_to_approval(listed, dated, @today)),
+      waited: days_waited(dated, @today),
     })
   }
 
@@ -239,31 +232,31 @@ pub fn Project.chase_list(self) -> List<Chase> {
 }
 
 // The list can extend a review that's under way, but can't shorten it.
-fn review_period(listed: Document, round: Round) -> Int {
-  max(listed.review_days, round.review_days else listed.review_days)
+fn review_period(listed: Document, trip: Trip) -> Int {
+  max(listed.review_days, trip.review_days else listed.review_days)
 }
 
 // The review is overdue if this is negative.
-pub fn days_until_due(listed: Document, round: Round, today: Date) -> Int {
-  spec elapsed = today.day_number() - round.sent.day_number()
+pub fn days_until_due(listed: Document, trip: Trip, today: Date) -> Int {
+  spec elapsed = today.day_number() - trip.sent.day_number()
 
   // It's overdue exactly when both the list's period and the cover sheet's have run out.
-  claim (result < 0) == (elapsed > listed.review_days and elapsed > (round.review_days else 0))
+  claim (result < 0) == (elapsed > listed.review_days and elapsed > (trip.review_days else 0))
 
-  review_period(listed, round) - days_between(round.sent, today)
+  review_period(listed, trip) - days_between(trip.sent, today)
 }
 
 // The customer has the whole period from the day that the bundle went out, and no date makes a
 // review overdue sooner than it would have been without one.
 pub proof fn never_overdue_early(state: Project, listed: Document) {
-  require state.book.history_of(listed.number).fits(state.dispatches)
+  require timeline.dates_are_possible(state.book.history_of(listed.number), state.dispatches)
 
-  claim every at, round in state.dated_history(listed.number).rounds {
-    if days_until_due(listed, round, state.today) < 0 {
-      issued = state.book.history_of(listed.number).rounds[at]
-      sent = history.counts_as_sent(issued, state.dispatches)
-      period = max(listed.review_days, issued.review_days else 0)
-      state.today.day_number() > max(sent.day_number(), issued.sent.day_number()) + period
+  claim every at, trip in state.timeline_of(listed.number).trips {
+    if days_until_due(listed, trip, state.today) < 0 {
+      round = state.book.history_of(listed.number).rounds[at]
+      sent = timeline.counts_as_sent(round, state.dispatches)
+      period = max(listed.review_days, round.review_days else 0)
+      state.today.day_number() > max(sent.day_number(), round.issued.day_number()) + period
     }
   }
 }
@@ -271,8 +264,8 @@ pub proof fn never_overdue_early(state: Project, listed: Document) {
 // Supposes that the supplier sends the revision at once, and that the customer approves it on the
 // last day of the review period. An overdue review may not even have begun, so it gets a whole
 // period again. Otherwise it would look less urgent than one that's on time.
-fn days_to_approval(listed: Document, past: History, today: Date) -> Int {
-  latest = past.rounds.last() else return listed.review_days
+fn days_to_approval(listed: Document, dated: Timeline, today: Date) -> Int {
+  latest = dated.trips.last() else return listed.review_days
   if latest.review is not none { return listed.review_days }
 
   left = days_until_due(listed, latest, today)
@@ -281,7 +274,7 @@ fn days_to_approval(listed: Document, past: History, today: Date) -> Int {
 }
 
 // Nobody has been kept waiting since an approval.
-fn days_waited(past: History, today: Date) -> Int? {
-  latest = try past.rounds.last()
+fn days_waited(dated: Timeline, today: Date) -> Int? {
+  latest = try dated.trips.last()
   if latest.is_approved() { none } else { days_between(latest.last_moved(), today) }
 }

@@ -7,6 +7,7 @@ import ./document { Document, Hold, Standing }
 import ./go_ahead
 import ./history { History }
 import ./project { Project }
+import ./timeline { Timeline }
 import ./transmittal
 
 // Whose turn it is, unless the document is approved.
@@ -113,10 +114,10 @@ fn chase_list(state: Project) -> Text {
 }
 
 fn next_action(state: Project, listed: Document) -> Text {
-  past = state.dated_history(listed.number)
+  past = state.book.history_of(listed.number)
   match listed.standing(past) {
     :approved => panic("an approved document isn't chased")
-    :with_customer => review_action(listed, past, state.today)
+    :with_customer => review_action(listed, past, Timeline(past, state.dispatches), state.today)
     :ready(_) => "send rev {listed.revision}, which the next run bundles{reminder(state, listed)}"
     :held(hold) => remedy(hold, listed, past) + reminder(state, listed)
   }
@@ -135,8 +136,8 @@ fn due_in(days_left: Int) -> Text {
   if days_left < 0 { "{span} overdue" } else { "due in {span}" }
 }
 
-fn review_action(listed: Document, past: History, today: time.Date) -> Text {
-  latest = past.rounds.last() else panic("the customer has a revision")
+fn review_action(listed: Document, past: History, dated: Timeline, today: time.Date) -> Text {
+  latest = dated.trips.last() else panic("the customer has a revision")
   due = due_in(project.days_until_due(listed, latest, today))
   is_next_waiting = not listed.revision.is_empty() and not past.has_sent(listed.revision)
   waiting: Text = if is_next_waiting { " (rev {listed.revision} waits)" } else { "" }
@@ -179,7 +180,7 @@ fn open_comments(state: Project) -> Text {
 fn days_held(state: Project) -> Text {
   var rows = List<List<Text>>()
   for number in state.all_numbers() {
-    held = days.in_total(state.dated_history(number), state.today)
+    held = days.in_total(state.timeline_of(number), state.today)
     counts: List<Text> = [number, "{held.customer}", "{held.supplier}"]
     details: List<Text> = if state.documents.get(number) is some(listed) {
       [listed.revision, turn(state.standing(listed)), listed.title]
@@ -198,17 +199,18 @@ fn days_held(state: Project) -> Text {
 }
 
 // Shows what the customer has seen of one document, and where its days went.
-pub fn document_history(number: Str, past: History, today: time.Date) -> Text {
+pub fn document_history(state: Project, number: Str) -> Text {
+  (past, dated, today) = (state.book.history_of(number), state.timeline_of(number), state.today)
   var revisions = List<List<Text>>()
-  for at, round in past.rounds {
-    held = days.in_round(past, at, today)
+  for at, trip in dated.trips {
+    held = days.in_trip(dated, at, today)
     revisions.push([
-      round.revision,
+      trip.revision,
       "{held.customer}",
       "{held.supplier}",
-      transmittal.name(round.transmittal),
-      "{round.sent}",
-      round.review.map(review => "{review.returned} {review.verdict.name}") else "-",
+      transmittal.name(trip.transmittal),
+      "{trip.sent}",
+      trip.review.map(review => "{review.returned} {review.verdict.name}") else "-",
     ])
   }
 
@@ -222,7 +224,7 @@ pub fn document_history(number: Str, past: History, today: time.Date) -> Text {
     }
   }
 
-  total = days.in_total(past, today)
+  total = days.in_total(dated, today)
   headings: List<Text> = ["Rev", "Customer", "Supplier", "Transmittal", "Sent", "Returned"]
   "{one_line(number)} on {today}\n"
     + "Days held: {total.customer} by the customer, {total.supplier} by the supplier.\n"

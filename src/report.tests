@@ -85,7 +85,7 @@ test "each thing that holds a document back has its remedy" {
 }
 
 test "a history shows the days of a revision that the customer still has" {
-  expect one_line(document_history("GA-1", project_on(9, []).book.history_of("GA-1"), day(9)))
+  expect one_line(document_history(project_on(9, []), "GA-1"))
     .ends_with("A 7 0 T-0001 2021-03-02 -")
 }
 

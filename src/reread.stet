@@ -84,7 +84,7 @@ pub fn could_correct(mismatch: Mismatch, past: History, revision: Str) -> Bool {
   match mismatch {
     :other_review(recorded, offered) => is_latest or offered.takes_back(recorded)
     :other_text(_) => is_latest
-    :never_sent | :returned_before_sent(_) | :no_verdict => false
+    :never_sent | :returned_before_issued(_) | :no_verdict => false
   }
 }
 

@@ -103,7 +103,7 @@ fn record_comment(row: Row, edit book: Ledger) {
 fn explain(mismatch: Mismatch, book: Ledger, number: Str, revision: Str) -> Invalid {
   reason: Text = match mismatch {
     :never_sent => "has never been sent"
-    :returned_before_sent(sent) => "wasn't sent until {sent}"
+    :returned_before_issued(issued) => "wasn't sent until {issued}"
     :other_review(known, _) => "is already recorded as {known.verdict.name} on {known.returned}"
     :no_verdict => "has a comment but no verdict"
     :other_text(known) => "already has another comment with this number: {known}"

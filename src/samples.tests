@@ -15,8 +15,8 @@ pub fn day(number: Int) -> Date {
   Date { year: 2021, month: 2, day: 28 }.plus_days(number) else panic("the day is out of range")
 }
 
-pub fn round_of(revision: Str, sent: Int) -> Round {
-  Round { revision, sha256: "hash of {revision}", transmittal: 1, sent: day(sent) }
+pub fn round_of(revision: Str, issued: Int) -> Round {
+  Round { revision, sha256: "hash of {revision}", transmittal: 1, issued: day(issued) }
 }
 
 pub fn review_of(verdict: Verdict, returned: Int) -> Review {

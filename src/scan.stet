@@ -12,6 +12,7 @@ import ./renumbering
 import ./reread
 import ./reviews
 import ./sheet { Sheet }
+import ./timeline
 
 // Brings the ledger up to date with the review sheets. Any mistake in any sheet refuses the whole
 // project, since a row that can't be read may be a comment.
@@ -35,7 +36,7 @@ pub fn read_project(
 
   // No dispatch date can make a side's days negative, even with the reviews that were just read.
   claim if succeeds {
-    result.book.histories.all((_, past) => past.fits(result.dispatches))
+    result.book.histories.all((_, past) => timeline.dates_are_possible(past, result.dispatches))
       and result.dispatches.all((_, sent) => sent.day_number() <= today.day_number())
   }
 
