@@ -1,7 +1,7 @@
 import file_details
 import system { FakeDisk }
 import ./document { Document }
-import ./samples { contract, day, listed_at }
+import ./samples { contract, day, listed_at, no_answers }
 
 with Fs, Disk, FileInfo, FileControl = FakeDisk.new()
 
@@ -11,7 +11,7 @@ fn stage_next(edit book: Ledger, number: Str, file: Str, contents: Str = "valve"
   io.save(path_in("p", file), contents)
   checksum = codec.hex(sha256.sha256("valve"))
   listed = Document { ..listed_at("A", number), file, content: :present(checksum) }
-  issued = book.issue(contract, [listed], day(1)) else panic("the document is new")
+  issued = book.issue(contract, [listed], no_answers, day(1)) else panic("the document is new")
   stage("p", issued, book.covers[issued.number - 1])
 }
 

@@ -30,10 +30,11 @@ pub fn run(folder: Path, request: Request, edit warnings: List<Text>) -> Text {
       }
   }
 
-  // The bundle is chosen from the whole list, and has the run's date.
-  claim before Ledger.issue(_, _, documents, date) {
+  // The bundle is chosen from the whole list and its answers, and has the run's date.
+  claim before Ledger.issue(_, _, documents, answers, date) {
     last scan.read_project returned scanned
       and documents == scanned.documents.values()
+      and answers == scanned.answers
       and date == request.today
   }
 
@@ -52,7 +53,8 @@ pub fn run(folder: Path, request: Request, edit warnings: List<Text>) -> Text {
   // A comment may have gone only because its sheet has, so the user gets a run to put it back.
   may_issue = reread.dropped_comments(saved, state.book).is_empty()
   if may_issue
-      and state.book.issue(state.contract, state.documents.values(), state.today) is some(issued) {
+      and state.book.issue(state.contract, state.documents.values(), state.answers, state.today)
+        is some(issued) {
     archive.stage(folder, issued, state.book.covers[issued.number - 1])
   }
 

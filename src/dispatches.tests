@@ -1,10 +1,10 @@
-import ./samples { contract, day, listed_at, review_of, sheet_of }
+import ./samples { contract, day, listed_at, no_answers, review_of, sheet_of }
 
 // T-0001 was issued on day 2 with GA-1 and WP-1, and T-0002 on day 4 with MAN-1.
 fn two_bundles() -> Ledger {
   var book = Ledger.new()
-  _ = book.issue(contract, [listed_at("A"), listed_at("A", "WP-1")], day(2))
-  _ = book.issue(contract, [listed_at("A", "MAN-1")], day(4))
+  _ = book.issue(contract, [listed_at("A"), listed_at("A", "WP-1")], no_answers, day(2))
+  _ = book.issue(contract, [listed_at("A", "MAN-1")], no_answers, day(4))
   book
 }
 

@@ -1,8 +1,7 @@
 // A document on the list, and where it stands: approved, with the customer, or with the supplier.
+import ./answering { Answers, unanswered }
 import ./cell_text { is_spreadsheet_error }
-import ./history { Comment, CommentId, History, Reply }
-
-pub type Answer = Text where not it.is_empty() and not is_spreadsheet_error(it)
+import ./history { History }
 
 // A cell of documents.csv or project.csv that's printed on cover sheets.
 pub type CoverText = Text where not is_spreadsheet_error(it)
@@ -18,7 +17,6 @@ pub data Document {
   review_days: u16,
   resubmit_days: u16,
   content: Content = :not_named,
-  answers: Map<CommentId, Answer> = Map(),
 }
 
 // What the supplier has to put right before the document can go out.
@@ -33,30 +31,6 @@ pub type Hold =
 
 pub type Standing = approved | with_customer | ready(sha256: Text) | held(Hold)
 
-pub fn Document.unanswered(self, past: History) -> List<Comment> {
-  past.open_comments().filter(comment => not @answers.has(comment.id))
-}
-
-// The open comments that have an answer, which travel with the next revision.
-pub fn Document.replies(self, past: History) -> List<Reply> {
-  claim every comment in past.comments {
-    if not history.is_settled(past, comment) and @answers.has(comment.id) {
-      history.replies_to(result, comment)
-    }
-  }
-
-  claim every reply in result {
-    past.comments.has(reply.comment)
-      and not history.is_settled(past, reply.comment)
-      and @answers.get(reply.comment.id) == reply.answer
-      and not is_spreadsheet_error(reply.answer)
-  }
-
-  prove every _, answer in @answers { not is_spreadsheet_error(answer) }
-  past.open_comments()
-    .filter_map(comment => Reply { comment, answer: try @answers.get(comment.id) })
-}
-
 // The customer approved the listed revision, with this very file, and has been sent nothing since.
 pub spec fn has_approval(document: Document, past: History) -> Bool {
   past.rounds.last() is some(latest)
@@ -67,19 +41,17 @@ pub spec fn has_approval(document: Document, past: History) -> Bool {
 }
 
 // A new revision with a new file, on the supplier's turn, and with every open comment answered.
-pub spec fn is_eligible(document: Document, past: History) -> Bool {
+pub spec fn is_eligible(document: Document, past: History, answers: Answers) -> Bool {
   document.content is :present(sha256)
     and not document.revision.is_empty()
     and not past.is_with_customer()
     and past.rounds.all(round => round.revision != document.revision and round.sha256 != sha256)
-    and past.comments.all(
-      comment => document.answers.has(comment.id) or history.is_settled(past, comment)
-    )
+    and past.comments.all(comment => answers.has(comment.id) or history.is_settled(past, comment))
 }
 
-pub fn Document.standing(self, past: History) -> Standing {
+pub fn Document.standing(self, past: History, answers: Answers) -> Standing {
   claim (result is :approved) == has_approval(self, past)
-  claim (result is :ready(_)) == is_eligible(self, past)
+  claim (result is :ready(_)) == is_eligible(self, past, answers)
   claim (result is :with_customer) == past.is_with_customer()
   claim if result is :ready(sha256) { @content == :present(sha256) }
 
@@ -92,7 +64,7 @@ pub fn Document.standing(self, past: History) -> Standing {
 
   if @revision.is_empty() { return :held(:no_revision) }
   if past.has_sent(@revision) { return :held(:superseded) }
-  if not @unanswered(past).is_empty() { return :held(:unanswered_comments) }
+  if not unanswered(past, answers).is_empty() { return :held(:unanswered_comments) }
   :present(sha256) = @content else return :held(:no_file)
 
   // The list is often updated before the drawing is, and a cover sheet can't be taken back.

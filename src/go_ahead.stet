@@ -1,5 +1,6 @@
 // A conditional verdict lets the workshop go ahead with that revision, while a new one is made.
 import time { Date }
+import ./answering { Answers, unanswered }
 import ./document { Document }
 import ./history { History, Round, Verdict }
 
@@ -24,20 +25,20 @@ spec fn has_go_ahead(past: History, at: Int) -> Bool {
     and not is_followed_by(past, at, :approved)
 }
 
-spec fn is_all_answered(listed: Document, past: History) -> Bool {
-  past.comments.all(comment => listed.answers.has(comment.id) or history.is_settled(past, comment))
+spec fn is_all_answered(past: History, answers: Answers) -> Bool {
+  past.comments.all(comment => answers.has(comment.id) or history.is_settled(past, comment))
 }
 
-pub spec fn is_in_force(listed: Document, past: History) -> Bool {
-  is_all_answered(listed, past) and any at in 0..past.rounds.size {
+pub spec fn is_in_force(past: History, answers: Answers) -> Bool {
+  is_all_answered(past, answers) and any at in 0..past.rounds.size {
     has_go_ahead(past, at) and not is_followed_by(past, at, :rejected)
   }
 }
 
 // The workshop works from the issued copy, so the listed revision and its file have no say.
-pub fn find(listed: Document, past: History) -> GoAhead? {
+pub fn find(past: History, answers: Answers) -> GoAhead? {
   claim (result is not none) == any at in 0..past.rounds.size { has_go_ahead(past, at) }
-  claim (result?.state == :in_force) == is_in_force(listed, past)
+  claim (result?.state == :in_force) == is_in_force(past, answers)
 
   // It's for the revision that got the verdict, and only a later rejection revokes it.
   claim every at, round in past.rounds {
@@ -65,7 +66,7 @@ pub fn find(listed: Document, past: History) -> GoAhead? {
 
   state: State = if later.any(round => has_verdict(round, :rejected)) {
     :revoked
-  } else if not listed.unanswered(past).is_empty() {
+  } else if not unanswered(past, answers).is_empty() {
     :suspended
   } else {
     :in_force
@@ -86,6 +87,7 @@ fn has_verdict(round: Round, verdict: Verdict) -> Bool { round.review?.verdict =
 // stops the work on the revision that it names.
 pub proof fn taking_back_starts_no_work(
   listed: Document,
+  answers: Answers,
   was: History,
   now: History,
   revision: Text,
@@ -93,9 +95,9 @@ pub proof fn taking_back_starts_no_work(
 ) {
   require history.takes_back(was, now, revision, returned)
 
-  claim if find(listed, now) is some(found) {
+  claim if find(now, answers) is some(found) {
     (found.revision != revision or found.returned != returned)
-      and if found.state == :in_force { find(listed, was) == found }
+      and if found.state == :in_force { find(was, answers) == found }
   }
 
   claim every comment in was.comments { now.is_open(comment) == was.is_open(comment) }

@@ -1,4 +1,4 @@
-import ./samples { comment_on, day, listed_at, review_of, reviewed_once, round_of }
+import ./samples { comment_on, day, review_of, reviewed_once, round_of }
 
 // Revision n went out in transmittal n on day 2n, and came back a day later.
 fn history_with(verdicts: [Verdict]) -> History {
@@ -12,7 +12,7 @@ fn history_with(verdicts: [Verdict]) -> History {
   past
 }
 
-fn after(verdicts: [Verdict]) -> GoAhead? { find(listed_at("1"), history_with(verdicts)) }
+fn after(verdicts: [Verdict]) -> GoAhead? { find(history_with(verdicts), Answers()) }
 
 test "the latest conditional revision has the go-ahead, until a later one is approved" {
   expect after([]) is none and after([:approved, :rejected, :withdrawn]) is none
@@ -25,18 +25,18 @@ test "the latest conditional revision has the go-ahead, until a later one is app
 test "a rejection revokes it, whatever is withdrawn or unanswered afterward" {
   var past = history_with([:conditional, :rejected, :withdrawn])
   if each(false, true) { past.record_comment(comment_on("2")) }
-  expect find(listed_at("1"), past)
+  expect find(past, Answers())
     == GoAhead { revision: "1", transmittal: 1, returned: day(3), state: :revoked }
 }
 
 test "an unanswered comment on any revision suspends it" {
-  var past = history_with([:approved, :conditional, :withdrawn]), listed = listed_at("2")
+  var past = history_with([:approved, :conditional, :withdrawn]), answers = Answers()
   comment = comment_on(each("1", "2", "3"))
   past.record_comment(comment)
-  expect find(listed, past)?.state == :suspended
+  expect find(past, answers)?.state == :suspended
 
-  listed.answers[comment.id] = "Changed"
-  expect find(listed, past)?.state == :in_force
+  answers[comment.id] = "Changed"
+  expect find(past, answers)?.state == :in_force
 }
 
 test "an answer that has gone out is still needed, unless its comment has closed" {
@@ -48,14 +48,6 @@ test "an answer that has gone out is still needed, unless its comment has closed
   past.record_review("B", review_of(verdict, 7))
   past.submit(Round { ..round_of("C", 8), replies })
   past.record_review("C", review_of(:conditional, 9))
-  expect find(listed_at("C"), past)?.state
+  expect find(past, Answers())?.state
     == if verdict == :approved { State.in_force } else { :suspended }
-}
-
-test "another revision, or another file, doesn't affect it" {
-  var past = reviewed_once(:conditional)
-  if each(false, true) { past.submit(round_of("B", 6)) }
-  listed = Document { ..listed_at(each("", "A", "B")), content: each(:missing, :present("edited")) }
-  expect find(listed, past)
-    == GoAhead { revision: "A", transmittal: 1, returned: day(5), state: :in_force }
 }

@@ -22,7 +22,7 @@ fn Comment.is_same_as(self, other: Comment) -> Bool {
   @id == other.id and with_line_feeds(@text) == with_line_feeds(other.text)
 }
 
-// This is looser than document.Answer, since an older ledger may have a spreadsheet's error here.
+// This is looser than answering.Answer, since an older ledger may have a spreadsheet's error here.
 pub type IssuedAnswer = Text where not it.is_empty()
 pub data Reply { comment: Comment, answer: IssuedAnswer }
 

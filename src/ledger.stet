@@ -1,6 +1,7 @@
 // All that's remembered from one run to the next.
 import json { Json }
 import time { Date }
+import ./answering { Answers, AnswersByDocument, answers_for }
 import ./cell_text
 import ./document { Document }
 import ./history { Comment, Except, History, Review, Round }
@@ -99,10 +100,10 @@ pub fn Ledger.forget_latest_review(edit self, number: Str) -> Bool {
   claim history.loses_latest_review(was, @history_of(number))
 
   // Forgetting can't by itself release a step, or let a revision past the comments that have gone.
-  claim every listed: Document {
+  claim every listed: Document, answers: Answers {
     was.rounds.is_empty()
       or not (document.has_approval(listed, @history_of(number))
-        or document.is_eligible(listed, @history_of(number)))
+        or document.is_eligible(listed, @history_of(number), answers))
   }
 
   edit past = @histories.get(number) else return false
@@ -126,14 +127,14 @@ spec fn answers_every_comment(item: Item, past: History) -> Bool {
 }
 
 // The item is the listed revision with its file, and carries the supplier's own answers.
-spec fn describes(item: Item, listed: Document) -> Bool {
+spec fn describes(item: Item, listed: Document, answers: Answers) -> Bool {
   item.document == listed.number
     and item.title == listed.title
     and item.revision == listed.revision
     and item.file == listed.file
     and listed.content == :present(item.sha256)
     and item.review_days == listed.review_days
-    and item.replies.all(reply => listed.answers.get(reply.comment.id) == reply.answer)
+    and item.replies.all(reply => answers.get(reply.comment.id) == reply.answer)
 }
 
 // The item has been added to its document's history as the latest revision, with no review yet.
@@ -154,13 +155,13 @@ spec fn is_entered(was: Ledger, now: Ledger, issued: Transmittal, item: Item) ->
     and past.comments == before.comments
 }
 
-fn item_for(listed: Document, past: History) -> Item? {
-  claim (result is not none) == document.is_eligible(listed, past)
+fn item_for(listed: Document, past: History, answers: Answers) -> Item? {
+  claim (result is not none) == document.is_eligible(listed, past, answers)
   claim if result is some(item) {
-    describes(item, listed) and answers_every_comment(item, past)
+    describes(item, listed, answers) and answers_every_comment(item, past)
   }
 
-  :ready(sha256) = listed.standing(past) else return none
+  :ready(sha256) = listed.standing(past, answers) else return none
   Item {
     document: listed.number,
     title: listed.title,
@@ -168,7 +169,7 @@ fn item_for(listed: Document, past: History) -> Item? {
     file: listed.file,
     sha256,
     review_days: listed.review_days,
-    replies: listed.replies(past),
+    replies: answering.replies(past, answers),
   }
 }
 
@@ -178,6 +179,7 @@ pub fn Ledger.issue(
   edit self,
   contract: Contract,
   documents: [Document],
+  answers: AnswersByDocument,
   today: Date,
 ) -> Transmittal? {
   // A revision with unanswered comments is never bundled.
@@ -198,15 +200,23 @@ pub fn Ledger.issue(
   claim if result is some(issued) {
     every item in issued.items {
       any listed in documents {
-        describes(item, listed)
-          and document.is_eligible(listed, (old self).history_of(listed.number))
+        describes(item, listed, answers_for(answers, listed.number))
+          and document.is_eligible(
+            listed,
+            (old self).history_of(listed.number),
+            answers_for(answers, listed.number),
+          )
       }
     }
   }
 
   // No eligible revision is left behind.
   claim every listed in documents {
-    if document.is_eligible(listed, (old self).history_of(listed.number)) {
+    if document.is_eligible(
+      listed,
+      (old self).history_of(listed.number),
+      answers_for(answers, listed.number),
+    ) {
       result is some(issued)
         and issued.items.any(
           item => item.document == listed.number and item.revision == listed.revision
@@ -242,7 +252,9 @@ pub fn Ledger.issue(
     identical(self, old self)
   }
 
-  items = documents.filter_map(listed => item_for(listed, @history_of(listed.number)))
+  items = documents.filter_map(
+    listed => item_for(listed, @history_of(listed.number), answers_for(answers, listed.number))
+  )
   if items.is_empty() { return none }
 
   issued = Transmittal { number: @covers.size + 1, date: today, items }

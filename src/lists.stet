@@ -1,8 +1,8 @@
 // Reads the sheets that the supplier keeps. What these functions return is complete only if they
 // add nothing to `problems`.
+import ./answering { Answer, AnswersByDocument }
 import ./cell_text { as_seen, step_key, to_code }
-import ./document { Answer, CoverText, Document }
-import ./history { CommentId }
+import ./document { CoverText, Document }
 import ./ledger { Ledger }
 import ./project { Step }
 import ./references { comment_id_in, revision_in }
@@ -90,17 +90,14 @@ fn days_in(row: Row, column: Str) -> u16? {
   fail Invalid { message: "{column} has to be a whole number from 0 to {u16.max_value()}" }
 }
 
-// Gives each listed document its answers, and returns the comments that are answered on those that
-// are off the list. A blank or a spreadsheet's error answers nothing.
+// A blank or a spreadsheet's error answers nothing.
 pub fn read_answers(
   source: Sheet,
   book: Ledger,
-  edit documents: Map<Text, Document>,
+  documents: Map<Text, Document>,
   edit problems: List<Text>,
-) -> Set<(Text, CommentId)> {
-  claim if project.is_by_number(old documents) { project.is_by_number(documents) }
-
-  var answered_off_list = Set<(Text, CommentId)>()
+) -> AnswersByDocument {
+  var by_document = AnswersByDocument()
   rows = source.rows(["document", "revision", "comment_no", "answer"], edit problems)
   each_row(rows, edit problems, row => {
     number = row.code("document")
@@ -111,16 +108,18 @@ pub fn read_answers(
     }
 
     answer = Answer.of(row.text("answer")) else return
-    edit listed = documents.get(number) else {
-      _ = answered_off_list.add((number, id))
-      return
+    edit answers = by_document.get_or_insert(number, Map())
+
+    // A cover sheet has room for one answer. A document that's off the list goes on none, so all
+    // that matters there is whether the comment has been answered.
+    if answers.has(id) and documents.has(number) {
+      fail Invalid { message: "{subject} is answered twice" }
     }
 
-    if listed.answers.has(id) { fail Invalid { message: "{subject} is answered twice" } }
-    listed.answers[id] = answer
+    answers[id] = answer
   })
 
-  answered_off_list
+  by_document
 }
 
 // A step has a row for each document that it needs. Only its first row has to give the start.

@@ -1,6 +1,7 @@
 import unicode
 import ./samples {
-  comment_on, contract, day, each_lookalike, ledger_after_sending, listed_at, review_of, sheet_of,
+  comment_on, contract, day, each_lookalike, ledger_after_sending, listed_at, no_answers, review_of,
+  sheet_of,
 }
 
 test "the project's sheet has one row" {
@@ -47,20 +48,20 @@ test "resubmit_days is checked like review_days, and is 14 if blank" {
 
 test "a document whose number has lost its leading zeros isn't taken for a new one" {
   var book = Ledger.new()
-  _ = book.issue(contract, [listed_at("A", "0100")], day(1))
+  _ = book.issue(contract, [listed_at("A", "0100")], no_answers, day(1))
   expect documents_in("100,Valve,A,a,", book)
     == "x.csv, row 2: 100 was sent as 0100, so list it as 0100"
   expect documents_in("'0100,Valve,A,a,", book) == "0100|A|a|14"
 
   // With both on the list, they're two documents, and stay so when one is taken off.
   expect documents_in("100,Stem,A,b,\n0100,Valve,A,a,", book) == "100|A|b|14 0100|A|a|14"
-  _ = book.issue(contract, [listed_at("A", "100")], day(1))
+  _ = book.issue(contract, [listed_at("A", "100")], no_answers, day(1))
   expect documents_in("100,Stem,A,b,", book) == "100|A|b|14"
 }
 
 test "a number that looks like another isn't a new document" {
   var book = Ledger.new()
-  _ = book.issue(contract, [listed_at("A", "GA 1-2")], day(1))
+  _ = book.issue(contract, [listed_at("A", "GA 1-2")], no_answers, day(1))
   number = each_lookalike("GA 1-2")
   expect documents_in("\"{number}\",Valve,B,b,", book)
     == "x.csv, row 2: {number} was sent as GA 1-2, so list it as GA 1-2"
@@ -114,14 +115,14 @@ fn answers_in(rows: Str) -> List<Text> {
   book.record_review("GA-1", "A", review_of(:rejected, 5))
   book.record_comment("GA-1", comment_on("A"))
   documents["GA-1"] = listed_at("B")
-  _ = read_answers(
+  answers = read_answers(
     sheet_of("document,revision,comment_no,answer\n{rows}"),
     book,
-    edit documents,
+    documents,
     edit problems,
   )
   if not problems.is_empty() { return problems }
-  documents.values()[0].answers.map((_, answer) => "{answer}")
+  answering.answers_for(answers, "GA-1").map((_, answer) => "{answer}")
 }
 
 test "an answer has to say something, about a comment that was made" {

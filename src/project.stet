@@ -1,5 +1,6 @@
 // A project as it stands on one day: which steps are released, and what to chase first.
 import time { Date, days_between }
+import ./answering { AnswersByDocument, answers_for }
 import ./document { Document, Standing }
 import ./go_ahead { GoAhead }
 import ./history { Comment, CommentId }
@@ -20,13 +21,11 @@ pub data Project {
   contract: Contract,
   documents: Map<Text, Document>,
   steps: List<Step>,
+  answers: AnswersByDocument,
   book: Ledger,
 
   // These stay out of the ledger, so that removing one brings back the day of the run.
   dispatches: Dispatches = Map(),
-
-  // The comments that answers.csv answers on documents that are off the list, by document number.
-  answered_off_list: Set<(Text, CommentId)>,
 }
 
 // Each document is filed under its own number, so a step can't be released by another's approval.
@@ -41,11 +40,11 @@ pub fn Project.timeline_of(self, number: Str) -> Timeline {
 }
 
 pub fn Project.standing(self, listed: Document) -> Standing {
-  listed.standing(@book.history_of(listed.number))
+  listed.standing(@book.history_of(listed.number), answers_for(@answers, listed.number))
 }
 
 pub fn Project.go_ahead(self, listed: Document) -> GoAhead? {
-  go_ahead.find(listed, @book.history_of(listed.number))
+  go_ahead.find(@book.history_of(listed.number), answers_for(@answers, listed.number))
 }
 
 spec fn Project.has_approval(self, number: Str) -> Bool {
@@ -65,7 +64,7 @@ fn Project.unapproved(self, step: Step) -> List<Text> {
 spec fn Project.has_accepted_go_ahead(self, step: Step, number: Str) -> Bool {
   step.accepts_go_ahead.has(number)
     and @documents.get(number) is some(listed)
-    and go_ahead.is_in_force(listed, @book.history_of(listed.number))
+    and go_ahead.is_in_force(@book.history_of(listed.number), answers_for(@answers, listed.number))
 }
 
 fn Project.may_go_ahead(self, step: Step, number: Str) -> Bool {
@@ -110,8 +109,7 @@ pub fn Project.all_numbers(self) -> List<Text> {
 }
 
 fn Project.has_answer(self, number: Str, id: CommentId) -> Bool {
-  listed = @documents.get(number) else return @answered_off_list.has((number, id))
-  listed.answers.has(id)
+  answers_for(@answers, number).has(id)
 }
 
 pub data OpenComment { document: Text, comment: Comment, is_answered: Bool }

@@ -1,4 +1,4 @@
-import ./samples { comment_on, day, listed_at, project_on, review_of }
+import ./samples { comment_on, contract, day, listed_at, no_answers, project_on, review_of }
 
 // GA-1 revision A went out on day 2, and the others haven't been written. Reviews take 14 days.
 fn plan_on(today: Int, take steps: List<Step>) -> Project {
@@ -81,6 +81,18 @@ test "a go-ahead lets a step start only if it's in force and the step accepts it
 
   state.book.record_comment("GA-1", comment_on("A"))
   expect state.state_of(accepting_step(20, ["GA-1"])) == :blocked(["GA-1"])
+}
+
+test "another revision, or another file, doesn't affect a go-ahead" {
+  var state = plan_on(9, [])
+  state.book.record_review("GA-1", "A", review_of(:conditional, 5))
+  if each(false, true) {
+    expect state.book.issue(contract, [listed_at("B")], no_answers, day(6)) is not none
+  }
+
+  listed = Document { ..listed_at(each("", "A", "B")), content: each(:missing, :present("edited")) }
+  expect state.go_ahead(listed)
+    == GoAhead { revision: "A", transmittal: 1, returned: day(5), state: :in_force }
 }
 
 test "a document with a go-ahead is chased for just the steps that it blocks" {

@@ -2,6 +2,7 @@
 import printf
 import time
 import unicode { Align }
+import ./answering { Answers, answers_for, unanswered }
 import ./days
 import ./document { Document, Hold, Standing }
 import ./go_ahead
@@ -115,11 +116,12 @@ fn chase_list(state: Project) -> Text {
 
 fn next_action(state: Project, listed: Document) -> Text {
   past = state.book.history_of(listed.number)
-  match listed.standing(past) {
+  answers = answers_for(state.answers, listed.number)
+  match listed.standing(past, answers) {
     :approved => panic("an approved document isn't chased")
     :with_customer => review_action(listed, past, Timeline(past, state.dispatches), state.today)
     :ready(_) => "send rev {listed.revision}, which the next run bundles{reminder(state, listed)}"
-    :held(hold) => remedy(hold, listed, past) + reminder(state, listed)
+    :held(hold) => remedy(hold, listed, past, answers) + reminder(state, listed)
   }
 }
 
@@ -144,7 +146,7 @@ fn review_action(listed: Document, past: History, dated: Timeline, today: time.D
   "review rev {latest.revision} from {transmittal.name(latest.transmittal)}, {due}{waiting}"
 }
 
-fn remedy(hold: Hold, listed: Document, past: History) -> Text {
+fn remedy(hold: Hold, listed: Document, past: History, answers: Answers) -> Text {
   match hold {
     :no_revision => "write it, and list its revision"
     :no_file => match listed.content {
@@ -153,17 +155,17 @@ fn remedy(hold: Hold, listed: Document, past: History) -> Text {
       :empty => "supply {listed.file}, which is empty"
       :present(_) => panic("a document that has a file isn't held for one")
     }
-    :unanswered_comments => answer_action(listed, past)
-    :needs_new_revision if listed.unanswered(past).is_empty() => "replace rev {listed.revision}"
-    :needs_new_revision => "replace rev {listed.revision}, and {answer_action(listed, past)}"
+    :unanswered_comments => answer_action(past, answers)
+    :needs_new_revision if unanswered(past, answers).is_empty() => "replace rev {listed.revision}"
+    :needs_new_revision => "replace rev {listed.revision}, and {answer_action(past, answers)}"
     :superseded => "correct the list: rev {listed.revision} has been superseded"
     :changed_since_approval => "restore the file or list a new revision: it isn't the rev {listed.revision} that was approved"
     :same_file_as(earlier) => "update the file of rev {listed.revision}: it's still rev {earlier}"
   }
 }
 
-fn answer_action(listed: Document, past: History) -> Text {
-  "answer {listed.unanswered(past).size.with_noun("comment", "comments")}"
+fn answer_action(past: History, answers: Answers) -> Text {
+  "answer {unanswered(past, answers).size.with_noun("comment", "comments")}"
 }
 
 fn open_comments(state: Project) -> Text {

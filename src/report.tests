@@ -1,5 +1,7 @@
 import ./project { Step }
-import ./samples { comment_on, contract, day, listed_at, project_on, review_of }
+import ./samples {
+  comment_on, contract, day, listed_at, no_answers, one_answer, project_on, review_of,
+}
 
 test "a step names its blockers side by side" {
   numbers: List<Text> = ["1", "2", "GA-1", "3", "4", "5"]
@@ -46,13 +48,18 @@ test "a document that's taken off the list keeps its days" {
 
 test "the comments of documents that are off the list come last, until they're answered" {
   var state = project_on(9, [listed_at("A", "WP-1")])
-  _ = state.book.issue(contract, [listed_at("A", "DS-1"), listed_at("A", "WP-1")], day(3))
+  _ = state.book.issue(
+    contract,
+    [listed_at("A", "DS-1"), listed_at("A", "WP-1")],
+    no_answers,
+    day(3),
+  )
   for number in ["DS-1", "GA-1", "WP-1"] {
     state.book.record_review(number, "A", review_of(:rejected, 5))
     for each in ["1", "2"] { state.book.record_comment(number, comment_on("A", each)) }
   }
 
-  _ = state.answered_off_list.add(("GA-1", comment_on("A").id))
+  state.answers = one_answer(comment_on("A"), "Changed")
   expect open_comments(state) == """
 
     OPEN COMMENTS
@@ -79,7 +86,7 @@ test "each thing that holds a document back has its remedy" {
   expect next_action(state, Document { ..listed_at("B"), revision: "A" })
     == "restore the file or list a new revision: it isn't the rev A that was approved"
 
-  _ = state.book.issue(contract, [listed_at("B")], day(6))
+  _ = state.book.issue(contract, [listed_at("B")], no_answers, day(6))
   state.book.record_review("GA-1", "B", review_of(:withdrawn, 7))
   expect next_action(state, listed_at("A")) == "correct the list: rev A has been superseded"
 }
@@ -91,7 +98,12 @@ test "a history shows the days of a revision that the customer still has" {
 
 test "the go-aheads are the listed documents', with their steps in the report's order" {
   var state = project_on(9, [listed_at("B", "WP-1"), listed_at("", "MAN-1"), listed_at("A")])
-  _ = state.book.issue(contract, [listed_at("A", "DS-1"), listed_at("A", "WP-1")], day(3))
+  _ = state.book.issue(
+    contract,
+    [listed_at("A", "DS-1"), listed_at("A", "WP-1")],
+    no_answers,
+    day(3),
+  )
   needs: List<Text> = ["GA-1", "MAN-1"]
   for (name, start) in [("Weld", 30), ("Coat", 30), ("Forge", 20)] {
     state.steps.push(Step { name, start: day(start), needs, accepts_go_ahead: Set.of(needs) })
@@ -131,7 +143,7 @@ test "a withdrawal doesn't move the resubmission's date, and a rejection removes
   expect next_action(state, listed_at("B"))
     == "send rev B, which the next run bundles (resubmission due in 10 days)"
 
-  _ = state.book.issue(contract, [listed_at("B")], day(6))
+  _ = state.book.issue(contract, [listed_at("B")], no_answers, day(6))
   expect next_action(state, listed_at("B")) == "review rev B from T-0002, due in 11 days"
 
   (verdict, ending) = each(

@@ -1,7 +1,10 @@
 import unicode
 import ./cell_text
 import ./lists
-import ./samples { comment_on, contract, day, ledger_after_sending, listed_at, review_of, sheet_of }
+import ./samples {
+  comment_on, contract, day, ledger_after_sending, listed_at, no_answers, one_answer, review_of,
+  sheet_of,
+}
 
 // Reads each line as a sheet of its own on 9 March, and returns the problems.
 fn scan(edit book: Ledger, lines: [Str], to_reread: [Text] = []) -> List<Text> {
@@ -82,11 +85,11 @@ test "a comment is the same with any kind of line break, but not with other line
 
 // Revision 01 came back on day 5 with a comment, and revision 02 went out the next day.
 fn resubmitted_after(verdict: Verdict) -> Ledger {
-  var book = ledger_after_sending("01"), next = listed_at("02")
+  var book = ledger_after_sending("01")
   book.record_review("GA-1", "01", review_of(verdict, 5))
   book.record_comment("GA-1", comment_on("01"))
-  next.answers[comment_on("01").id] = "Changed"
-  expect book.issue(contract, [next], day(6)) is not none
+  answers = one_answer(comment_on("01"), "Changed")
+  expect book.issue(contract, [listed_at("02")], answers, day(6)) is not none
   book
 }
 
@@ -122,7 +125,7 @@ test "a correction doesn't excuse another mistake, in either order" {
 
 test "the blank sheet asks about each revision that was sent" {
   var book = Ledger.new()
-  issued = book.issue(contract, [listed_at("C"), listed_at("02", "=WP-1")], day(2))
+  issued = book.issue(contract, [listed_at("C"), listed_at("02", "=WP-1")], no_answers, day(2))
     else panic("both are ready")
   expect blank_sheet(issued).starts_with("\u{feff}")
   expect csv.rows(blank_sheet(issued), ';') == [
@@ -147,7 +150,7 @@ fn expect_round_trip(number: Str, revision: Str) {
     return
   }
 
-  issued = book.issue(contract, documents, day(2)) else {
+  issued = book.issue(contract, documents, no_answers, day(2)) else {
     expect problems == ["x.csv, row 2: document is blank"] or documents[0].revision == ""
     return
   }
@@ -160,7 +163,7 @@ fn expect_round_trip(number: Str, revision: Str) {
   rows = rows_in([sheet_of(filled)], edit problems)
   record(rows, day(9), edit book, edit problems)
   expect problems == []
-  expect documents[0].standing(book.history_of(documents[0].number)) == :approved
+  expect documents[0].standing(book.history_of(documents[0].number), Map()) == :approved
 }
 
 test "a filled-in blank sheet approves what was sent" (number: Text, revision: Text) {

@@ -1,6 +1,7 @@
 // Values that the tests of several modules share.
 import html
 import time { Date }
+import ./answering { Answer, AnswersByDocument }
 import ./document { Document }
 import ./history { Comment, CommentId, History, Review, Round, Verdict }
 import ./ledger { Ledger }
@@ -25,6 +26,15 @@ pub fn review_of(verdict: Verdict, returned: Int) -> Review {
 
 pub fn comment_on(revision: Str, number: Str = "1") -> Comment {
   Comment { id: CommentId { revision, number }, text: "Check the seal" }
+}
+
+pub const no_answers: AnswersByDocument = Map()
+
+// Just this comment on GA-1 is answered.
+pub fn one_answer(comment: Comment, answer: Answer) -> AnswersByDocument {
+  var answers = AnswersByDocument()
+  answers.get_or_insert("GA-1", Map())[comment.id] = answer
+  answers
 }
 
 // Revision A went out on day 1.
@@ -56,7 +66,7 @@ pub fn listed_at(revision: Str, number: Str = "GA-1") -> Document {
 // GA-1 went out on day 2.
 pub fn ledger_after_sending(revision: Str) -> Ledger {
   var book = Ledger.new()
-  _ = book.issue(contract, [listed_at(revision)], day(2))
+  _ = book.issue(contract, [listed_at(revision)], no_answers, day(2))
   book
 }
 
@@ -71,8 +81,8 @@ pub fn project_on(today: Int, documents: [Document]) -> Project {
     contract,
     documents: by_number(documents),
     steps: [],
+    answers: no_answers,
     book: ledger_after_sending("A"),
-    answered_off_list: Set(),
   }
 }
 

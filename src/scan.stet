@@ -52,10 +52,10 @@ pub fn read_project(
   var documents = lists.read_documents(read_sheet(folder, "documents.csv"), book, edit problems)
   steps = lists.read_steps(read_sheet(folder, "steps.csv"), documents, edit problems)
   record_reviews(folder, today, to_reread, edit book, edit problems, edit warnings)
-  answered_off_list = if io.exists("{folder}/answers.csv") {
-    lists.read_answers(read_sheet(folder, "answers.csv"), book, edit documents, edit problems)
+  answers = if io.exists("{folder}/answers.csv") {
+    lists.read_answers(read_sheet(folder, "answers.csv"), book, documents, edit problems)
   } else {
-    Set()
+    Map()
   }
 
   sent_on = if io.exists("{folder}/dispatches.csv") {
@@ -80,9 +80,9 @@ pub fn read_project(
     contract: contract else panic("a missing contract is a problem"),
     documents,
     steps,
+    answers,
     book,
     dispatches: sent_on,
-    answered_off_list,
   }
 }
 

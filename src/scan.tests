@@ -18,7 +18,8 @@ fn scan_list(book: Ledger, rows: Str) -> Project {
 // Returns the numbers of the documents that are bundled.
 fn send(edit book: Ledger, rows: Str) -> List<Text> {
   state = scan_list(book, rows)
-  issued = book.issue(state.contract, state.documents.values(), day(9)) else return []
+  issued =
+    book.issue(state.contract, state.documents.values(), state.answers, day(9)) else return []
   issued.items.map(item => copy item.document)
 }
 
