@@ -53,19 +53,16 @@ spec fn is_possible(book: Ledger, number: Size, sent: Date, today: Date) -> Bool
   }
 }
 
-// Dates are compared by their day numbers, since the proofs about days count in those.
 fn check_date(book: Ledger, number: Size, sent: Date, today: Date) {
   claim succeeds == is_possible(book, number, sent, today)
 
-  if sent.day_number() > today.day_number() {
-    fail Invalid { message: "{sent} is after today, {today}" }
-  }
+  if sent > today { fail Invalid { message: "{sent} is after today, {today}" } }
 
   for document, past in book.histories {
     round = past.rounds.first_where(
       each => each.transmittal == number and not could_go_out(each, sent)
     ) else continue
-    reason: Text = if sent.day_number() < round.issued.day_number() {
+    reason: Text = if sent < round.issued {
       "it wasn't issued until {round.issued}"
     } else {
       "{document} revision {round.revision} came back on {round.last_date()}"

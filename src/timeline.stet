@@ -86,7 +86,7 @@ pub fn dates_are_possible(past: History, dispatches: Dispatches) -> Bool {
 // With this date for its bundle, it's sent neither before it was issued nor after its return.
 pub fn could_go_out(round: Round, date: Date) -> Bool {
   sent = sent_with_bundle(round, date)
-  round.issued.day_number() <= sent.day_number() <= (round.review?.returned else sent).day_number()
+  round.issued <= sent <= (round.review?.returned else sent)
 }
 
 fn bundle_date(round: Round, dispatches: Dispatches) -> Date {
@@ -96,5 +96,5 @@ fn bundle_date(round: Round, dispatches: Dispatches) -> Date {
 // If its bundle went out on this date. A withdrawal before then leaves the customer no days.
 fn sent_with_bundle(round: Round, date: Date) -> Date {
   if round.review?.verdict != :withdrawn { return date }
-  if round.last_date().day_number() < date.day_number() { round.last_date() } else { date }
+  if round.last_date() < date { round.last_date() } else { date }
 }
