@@ -13,6 +13,9 @@ pub type AnswersByDocument = Map<Text, Answers>
 const no_answers: Answers = Map()
 
 pub fn answers_for(answers: AnswersByDocument, number: Str) -> read Answers {
+  // A document never gets another's answers.
+  claim every id: CommentId { result.get(id) == answers.get(number)?.get(id) }
+
   answers.get(number) else no_answers
 }
 
